@@ -1,0 +1,27 @@
+# Notes
+
+## Open questions
+SPEC.md is silent on these. Each has the answer that the program gives today.
+
+- **Who is in a wave?** The first devices to call, up to a number, and not a percentage of the
+  fleet. The server doesn't know the fleet's size, and a number bounds the damage exactly.
+- **How many successes are enough?** All of the wave's places, less the operator's tolerance for
+  failures. A device that hasn't reported yet never helps a wave to widen.
+- **Can a halt be lifted?** No. The way forward is to publish a newer version for that model.
+- **May a model that's halted fall back on an older release?** No. Only a model's newest release
+  gives permission, so a halted model gets none at all.
+- **What if a device reports twice, and differently?** A failure replaces a success, and never the
+  reverse, so the order in which datagrams arrive doesn't matter.
+- **Can a device or an operator be anyone?** No. Made-up devices could widen or halt a release, so
+  each device signs with its own key, and operators sign in.
+
+## Rules that must always hold
+1. A wave widens only after enough devices have reported success, and no more devices get the
+   release than the wave has places for.
+2. A halted model gets no further permission to install, even for finished downloads.
+3. Each device counts exactly once per release, however often it retries or reports.
+4. A release that's failing on a model is halted there, and only there. Prolonged silence counts as
+   failing.
+5. A device installs exactly the image that was published, or nothing.
+6. Whatever the server has confirmed survives a crash, along with the counts behind each decision.
+7. Nobody without a device's key can speak for it or to it.
