@@ -1,0 +1,76 @@
+// Handles one operator's connection. A command gets its reply only once its change is on disk.
+import net
+import server/auth_throttle
+import server/config
+import server/listener
+import server/rules
+import ./commands { Command }
+import ./images
+import ./listings
+import ./rejection { Rejection }
+import ./state { database }
+
+const max_line_size = 4_096
+
+pub const options: listener.Options = listener.Options {
+  idle_timeout: 30m,
+  request_read_timeout: 30s,
+  shutdown_timeout: 4s,
+}
+
+pub fn handle_connection(
+  edit connection: listener.Connection,
+  operators: config.Tokens,
+  image_folder: Path,
+  data: Path,
+) {
+  _operator = sign_in(edit connection, operators) else return connection.send("ERR denied\n")
+  connection.send("OK\n")
+  loop {
+    connection.mark_idle()  // A shutdown doesn't wait for a connection that is between commands.
+    line = connection.read_line(max_line_size)
+    reply = run(commands.parse(line), image_folder, data) catch e {
+      match e {
+        Rejection(reason) => "ERR {reason.name} {reason.message}"
+        else => {
+          Log.line("a command failed: {e}")
+          "ERR down it may or may not have been saved"
+        }
+      }
+    }
+
+    connection.send("{reply}\n")
+  }
+}
+
+// The protocol has no message for the end of a connection.
+pub fn send_goodbye(_socket: net.Conn, _reason: listener.EndReason) {}
+
+// Reads the first line, and returns the name of the operator whose token it has.
+fn sign_in(edit connection: listener.Connection, operators: config.Tokens) -> Text? {
+  connection.mark_idle()
+  line = connection.read_line(max_line_size)
+  ["AUTH", token] = (try line.utf8()).words().list()[..] else return none
+  :valid(name) =
+    auth_throttle.verify_token_text(connection.socket, token, operators) else return none
+  name
+}
+
+fn run(command: Command, image_folder: Path, data: Path) -> Text {
+  match command {
+    :publish(model, version, file) => {
+      // The change checks this again. Asking now saves copying an image that would be rejected.
+      database.state().check_is_newer(model, version)
+      image = images.keep(data, images.read_new(image_folder, file))
+      database.change(rules.no_caller(), (state, _) => state.publish(model, version, image))
+      "OK"
+    }
+    :status(model) => listing(listings.status(database.state(), model))
+  }
+}
+
+fn listing(lines: [Text]) -> Text {
+  var reply = "OK {lines.size}"
+  for line in lines { reply.add("\n{line}") }
+  reply
+}

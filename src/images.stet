@@ -1,0 +1,26 @@
+// The server's own copies of published images. It serves those, so that overwriting the operator's
+// file can't change a release that's under way.
+import codec
+import io
+import sha256
+import /share/names { Image, ImageSize, max_image_size }
+import ./rejection { Rejection }
+
+// Returns the contents of a file in the operator's folder.
+pub fn read_new(folder: Path, name: Str) -> List<u8> fails Rejection {
+  path = folder.inside(name) else fail :file
+  io.read(path, max_image_size) catch e {
+    fail if e.reason is :too_large { :size } else { :file }
+  }
+}
+
+// The copy is on disk when this returns, so a saved release always has its image.
+pub fn keep(data: Path, contents: [u8]) -> Image {
+  size = ImageSize.of(contents.size) else fail Rejection.size
+  image = Image { size, digest: sha256.sha256(contents) }
+  io.make_folders("{data}/images")
+  io.save(path_of(data, image), contents)
+  image
+}
+
+fn path_of(data: Path, image: Image) -> Path { "{data}/images/{codec.hex(image.digest)}" }

@@ -1,0 +1,39 @@
+// A firmware server that rolls each release out in widening waves. README.md says how to use it.
+import cli
+import net
+import system
+import tasks
+import server/config
+import server/listener
+import server/saved_state
+import ./console
+import ./state { database }
+
+// Rolls firmware out to devices in widening waves.
+data Options is cli.Cli {
+  console: net.Port,  // the TCP port for operators, on this machine
+  images: cli.File,   // the folder that operators publish images from
+  data: cli.File,     // the folder that the server keeps its data in
+}
+
+// The exit code is 2 for a bad setting, 3 if the data is in use, 4 if it's damaged, and 1 for any
+// other failure.
+fn main() {
+  system.private_file_modes()  // so that this machine's other users can't read what it saves
+  options = cli.read<Options>("rollout")
+  operators = config.tokens_from_env("OPERATORS")
+  (image_folder, data) = (options.images.path(), options.data.path())
+  with saved_state.Store = database.open_in(data) {
+    has_listened = database.upkeep().run(
+      () => listener.serve(
+        "127.0.0.1",
+        options.console,
+        console.options,
+        port => Console.line("ready, with the console at port {port}"),
+        connection => console.handle_connection(edit connection, operators, image_folder, data),
+        console.send_goodbye,
+      )
+    )
+    if not has_listened { tasks.quit(1) }
+  }
+}

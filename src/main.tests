@@ -1,0 +1,64 @@
+// The operator's console, on the real main.
+import tasks
+import server/scenarios { checkpoint, power_loss, send_sigterm, start, write_bytes }
+import ./scene { command, send, token, with_server }
+
+with scenarios
+
+test "nothing is run for a caller who hasn't signed in" {
+  with_server(() => {
+    first_line = each("AUTH wrong", "AUTH", "STATUS", "")
+    reply = write_bytes("stranger", "{first_line}\nPUBLISH lamp 1.0.0 fw.bin\n", 1s)
+    expect reply.bytes() == "ERR denied\n" and reply.is_closed()
+    expect command("STATUS") == "OK 0"
+  })
+}
+
+test "a newer release supersedes its own model's last one, and both outlast a power failure" {
+  with_server(() => {
+    for release in ["lamp 1.9.0", "plug 1.9.0", "lamp 1.10.0"] {
+      expect command("PUBLISH {release} fw.bin") == "OK"
+    }
+
+    power_loss()
+    start([])
+    expect command("STATUS") == "OK 3\nlamp 1.9.0 superseded\nlamp 1.10.0 open\nplug 1.9.0 open"
+    expect command("STATUS plug") == "OK 1\nplug 1.9.0 open"
+  })
+}
+
+test "a release needs a newer version, and an image from the images folder" {
+  with_server(() => {
+    expect command("PUBLISH lamp 2.0.0 fw.bin") == "OK"
+    for (arguments, rejection) in [
+      ("2.0.0 fw.bin", "stale"),
+      ("1.9.9 fw.bin", "stale"),
+      ("3.0.0 missing.bin", "file"),
+      ("3.0.0 ../secret", "file"),
+      ("3.0.0 empty.bin", "size"),
+    ] {
+      expect command("PUBLISH lamp {arguments}").starts_with("ERR {rejection} ")
+    }
+
+    expect command("STATUS").starts_with("OK 1\nlamp 2.0.0 open")
+  })
+}
+
+test "when two operators publish one version at once, only one succeeds" {
+  with_server(() => {
+    replies = simulate(
+      only: [],
+      () => tasks.map_index(2, i => command("PUBLISH lamp 2.0.0 fw.bin", "console-{i}")),
+    )
+    expect replies.has("OK") and replies.any(reply => reply.starts_with("ERR stale "))
+  })
+}
+
+test "a shutdown doesn't wait for an idle operator" {
+  with_server(() => {
+    expect send("idle", "AUTH {token}\n") == "OK\n"
+    since = checkpoint()
+    send_sigterm()
+    expect since.exit_codes() == [0] and checkpoint().at - since.at < 1000
+  })
+}

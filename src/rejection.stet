@@ -1,0 +1,11 @@
+// Why an operator's command was rejected. The console replies with ERR, the case's name and the
+// message.
+pub table Rejection | message: Str {
+  unknown           | "there's no such command"
+  arguments         | "that's the wrong number of arguments"
+  name              | "a model or a serial is 1 to 64 printable ASCII characters"
+  version           | "a version is three numbers up to 65535, such as 1.4.2"
+  file              | "that file isn't in the images folder, or can't be read"
+  size              | "an image has from 1 byte to 256 MiB"
+  stale             | "the model already has that version or a newer one"
+}

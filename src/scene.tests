@@ -1,0 +1,38 @@
+// Helpers for the tests that run the real main on a simulated network, disk and clock.
+import server/scenarios { close, write_bytes }
+import ./main
+
+pub const token = "0123456789abcdef0123456789abcdef"
+
+// Two whole blocks and part of a third, with no two alike.
+pub fn firmware() -> List<u8> { List.filled_by(2_500, i => u8(i % 251)) }
+
+pub fn with_server(scene: fn()) {
+  scenarios.run(
+    main.main,
+    settings: [
+      "OPERATORS=ann:{token}",
+      "--console",
+      "8090",
+      "--images",
+      "images",
+      "--data",
+      "data",
+    ],
+    files: [("images/fw.bin", firmware()), ("images/empty.bin", ""), ("secret", "x")],
+    scene,
+  )
+}
+
+// Sends text on the named connection, which stays open, and returns what comes back.
+pub fn send(connection: Str, text: Str) -> Text {
+  write_bytes(connection, text, 10s).bytes().utf8_lossy()
+}
+
+// Signs in on a new connection, and returns the reply to one command, or "" if there's none.
+pub fn command(line: Str, connection: Str = "console") -> Text {
+  is_signed_in = send(connection, "AUTH {token}\n") == "OK\n"
+  reply = if is_signed_in { send(connection, "{line}\n") } else { "" }
+  close(connection)
+  reply.trim_end()
+}
