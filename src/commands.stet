@@ -1,13 +1,18 @@
 // Parses an operator's line into a command. README.md lists them.
 import /share/names { Model, Version }
+import ./policy { FirstWave, Growth, Policy, Tolerance }
 import ./rejection { Rejection }
 
-pub type Command = publish(model: Model, version: Version, file: Text) | status(model: Model?)
+pub type Command =
+  | publish(model: Model, version: Version, file: Text, policy: Policy)
+  | status(model: Model?)
 
 pub fn parse(line: [u8]) -> Command {
   text = line.utf8() else fail Rejection.unknown
-  match text.words().list()[..] {
-    ["PUBLISH", model, version, file] => :publish(parse_model(model), parse_version(version), file)
+  words = text.words().list()
+  match words[..] {
+    ["PUBLISH", model, version, file, ..] =>
+      :publish(parse_model(model), parse_version(version), file, parse_policy(words[4..]))
     ["STATUS"] => :status(none)
     ["STATUS", model] => :status(parse_model(model))
     ["PUBLISH" | "STATUS", ..] => fail Rejection.arguments
@@ -19,8 +24,36 @@ fn parse_model(word: Str) -> Model { Model.of(word) else fail Rejection.name }
 
 fn parse_version(word: Str) -> Version { Version.read(word) else fail Rejection.version }
 
+fn parse_policy(options: [Str]) -> Policy {
+  var policy = Policy {}
+  for option in options { set_option(edit policy, option) else fail Rejection.option }
+  policy
+}
+
+// Returns none if the option is unknown, or its value is out of range.
+fn set_option(edit policy: Policy, option: Str) -> ()? {
+  (name, given) = option.cut('=')
+  value = try given
+  match name {
+    "first" => policy.first = try FirstWave.of(try value.parse_digits(10))
+    "growth" => policy.growth = try Growth.of(try value.parse_digits(10))
+    "tolerance" => policy.tolerance = try Tolerance.of(try value.parse_digits(10))
+    else => return none
+  }
+
+  some(())
+}
+
 expect parse("STATUS  lamp ") == :status("lamp")
 expect parse(each("", "status", "GET / HTTP/1.1")) fails :unknown
 expect parse("PUBLISH lamp 1.0.0") fails :arguments
 expect parse("PUBLISH lämp 1.0.0 a.bin") fails :name
 expect parse("PUBLISH lamp 1.0 a.bin") fails :version
+
+expect parse("PUBLISH lamp 1.0.0 a.bin tolerance=0 first=3") is :publish(_, _, _, policy)
+  and policy == Policy { first: 3, growth: 5, tolerance: 0 }
+
+test "an option that's unknown or out of range is rejected" {
+  option = each("first", "first=", "first=0", "growth=1", "tolerance=50", "tolerance=-1", "size=1")
+  expect parse("PUBLISH lamp 1.0.0 a.bin {option}") fails :option
+}

@@ -58,11 +58,11 @@ fn sign_in(edit connection: listener.Connection, operators: config.Tokens) -> Te
 
 fn run(command: Command, image_folder: Path, data: Path) -> Text {
   match command {
-    :publish(model, version, file) => {
+    :publish(model, version, file, policy) => {
       // The change checks this again. Asking now saves copying an image that would be rejected.
       database.state().check_is_newer(model, version)
       image = images.keep(data, images.read_new(image_folder, file))
-      database.change(rules.no_caller(), (state, _) => state.publish(model, version, image))
+      database.change(rules.no_caller(), (state, _) => state.publish(model, version, image, policy))
       "OK"
     }
     :status(model) => listing(listings.status(database.state(), model))

@@ -22,8 +22,15 @@ test "a newer release supersedes its own model's last one, and both outlast a po
 
     power_loss()
     start([])
-    expect command("STATUS") == "OK 3\nlamp 1.9.0 superseded\nlamp 1.10.0 open\nplug 1.9.0 open"
-    expect command("STATUS plug") == "OK 1\nplug 1.9.0 open"
+    unused = "wave=1 places=20 downloading=0 installing=0 succeeded=0 failed=0 silent=0"
+      + " successes_needed=18 failures_allowed=2"
+    expect command("STATUS").lines() == [
+      "OK 3",
+      "lamp 1.9.0 superseded {unused}",
+      "lamp 1.10.0 open {unused}",
+      "plug 1.9.0 open {unused}",
+    ]
+    expect command("STATUS plug") == "OK 1\nplug 1.9.0 open {unused}"
   })
 }
 

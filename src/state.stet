@@ -2,6 +2,7 @@
 import server/saved_state
 import server/store
 import /share/names { Image, Model, Version }
+import ./policy { Policy }
 import ./rejection { Rejection }
 import ./rollout { Rollout }
 
@@ -27,11 +28,11 @@ pub fn State.check_is_newer(self, model: Model, version: Version) {
   if @newest(model) is some(newest) and newest >= version { fail Rejection.stale }
 }
 
-pub fn State.publish(edit self, model: Model, version: Version, image: Image) {
+pub fn State.publish(edit self, model: Model, version: Version, image: Image, policy: Policy) {
   @check_is_newer(model, version)
   if @newest(model) is some(previous) {
     _ = @rollouts.update((model, previous), rollout => rollout.supersede())
   }
 
-  @rollouts.insert((model, version), Rollout(image))
+  @rollouts.insert((model, version), Rollout(image, policy))
 }
