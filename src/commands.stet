@@ -5,6 +5,8 @@ import ./rejection { Rejection }
 
 pub type Command =
   | publish(model: Model, version: Version, file: Text, policy: Policy)
+  | halt(model: Model, version: Version)
+  | history(model: Model, version: Version)
   | status(model: Model?)
 
 pub fn parse(line: [u8]) -> Command {
@@ -13,9 +15,11 @@ pub fn parse(line: [u8]) -> Command {
   match words[..] {
     ["PUBLISH", model, version, file, ..] =>
       :publish(parse_model(model), parse_version(version), file, parse_policy(words[4..]))
+    ["HALT", model, version] => :halt(parse_model(model), parse_version(version))
+    ["HISTORY", model, version] => :history(parse_model(model), parse_version(version))
     ["STATUS"] => :status(none)
     ["STATUS", model] => :status(parse_model(model))
-    ["PUBLISH" | "STATUS", ..] => fail Rejection.arguments
+    ["PUBLISH" | "HALT" | "HISTORY" | "STATUS", ..] => fail Rejection.arguments
     else => fail Rejection.unknown
   }
 }

@@ -24,12 +24,12 @@ pub fn handle_connection(
   image_folder: Path,
   data: Path,
 ) {
-  _operator = sign_in(edit connection, operators) else return connection.send("ERR denied\n")
+  operator = sign_in(edit connection, operators) else return connection.send("ERR denied\n")
   connection.send("OK\n")
   loop {
     connection.mark_idle()  // A shutdown doesn't wait for a connection that is between commands.
     line = connection.read_line(max_line_size)
-    reply = run(commands.parse(line), image_folder, data) catch e {
+    reply = run(commands.parse(line), operator, image_folder, data) catch e {
       match e {
         Rejection(reason) => "ERR {reason.name} {reason.message}"
         else => {
@@ -56,15 +56,27 @@ fn sign_in(edit connection: listener.Connection, operators: config.Tokens) -> Te
   name
 }
 
-fn run(command: Command, image_folder: Path, data: Path) -> Text {
+fn run(command: Command, operator: Str, image_folder: Path, data: Path) -> Text {
   match command {
     :publish(model, version, file, policy) => {
       // The change checks this again. Asking now saves copying an image that would be rejected.
       database.state().check_is_newer(model, version)
       image = images.keep(data, images.read_new(image_folder, file))
-      database.change(rules.no_caller(), (state, _) => state.publish(model, version, image, policy))
+      database.change(rules.no_caller(), (state, tx) => {
+        state.publish((model, version), image, policy, operator, tx.now)
+      })
+
       "OK"
     }
+    :halt(model, version) => {
+      database.change(rules.no_caller(), (state, tx) => {
+        tx.allow_when_full()
+        state.halt((model, version), operator, tx.now)
+      })
+
+      "OK"
+    }
+    :history(model, version) => listing(listings.history(database.state(), (model, version)))
     :status(model) => listing(listings.status(database.state(), model))
   }
 }

@@ -1,22 +1,31 @@
 // What the console shows the operator.
 import /share/names { Model }
-import ./rollout { Rollout }
-import ./state { State }
+import ./policy { Count, Counts, Policy }
+import ./rejection { Rejection }
+import ./state { RolloutKey, State }
 
 // Returns a line for each release of a model, or of every model.
 pub fn status(state: State, only: Model?) -> List<Text> {
   all = state.rollouts.all()
   rows = if only is some(model) { all.under(model) } else { all }
   rows.to_list().map((((model, version), rollout)) => {
-    "{model} {version} {rollout.phase.name} {figures(rollout)}"
+    "{model} {version} {rollout.phase.name} "
+      + figures(rollout.policy, rollout.wave, rollout.places, rollout.counts)
   })
 }
 
-fn figures(rollout: Rollout) -> Text {
-  counts = rollout.counts
-  "wave={rollout.wave} places={rollout.places}"
-    + " downloading={counts.downloading} installing={counts.installing}"
+// Returns a line for each decision about a rollout, oldest first.
+pub fn history(state: State, key: RolloutKey) -> List<Text> {
+  rollout = state.rollouts.get(key) else fail Rejection.missing
+  state.decisions.all().under(key).values().map(decision => {
+    "{decision.at} {decision.action.describe()} "
+      + figures(rollout.policy, decision.wave, decision.places, decision.counts)
+  })
+}
+
+fn figures(policy: Policy, wave: Count, places: Count, counts: Counts) -> Text {
+  "wave={wave} places={places} downloading={counts.downloading} installing={counts.installing}"
     + " succeeded={counts.succeeded} failed={counts.failed} silent={counts.silent}"
-    + " successes_needed={rollout.policy.successes_needed(rollout.places)}"
-    + " failures_allowed={rollout.policy.failures_allowed(counts)}"
+    + " successes_needed={policy.successes_needed(places)}"
+    + " failures_allowed={policy.failures_allowed(counts)}"
 }

@@ -1,7 +1,7 @@
 // The operator's console, on the real main.
 import tasks
 import server/scenarios { checkpoint, power_loss, send_sigterm, start, write_bytes }
-import ./scene { command, send, token, with_server }
+import ./scene { command, history, send, token, with_server }
 
 with scenarios
 
@@ -58,6 +58,32 @@ test "when two operators publish one version at once, only one succeeds" {
       () => tasks.map_index(2, i => command("PUBLISH lamp 2.0.0 fw.bin", "console-{i}")),
     )
     expect replies.has("OK") and replies.any(reply => reply.starts_with("ERR stale "))
+  })
+}
+
+test "an operator's halt is recorded once, and outlasts a newer release" {
+  with_server(() => {
+    since = checkpoint()
+    expect command("PUBLISH lamp 1.0.0 fw.bin first=10") == "OK"
+    for _ in 0..2 { expect command("HALT lamp 1.0.0") == "OK" }
+    expect command("PUBLISH lamp 1.0.1 fw.bin") == "OK"
+
+    unused = "wave=1 places=10 downloading=0 installing=0 succeeded=0 failed=0 silent=0"
+      + " successes_needed=9 failures_allowed=1"
+    expect history("lamp 1.0.0") == ["published by=ann {unused}", "halted by=ann {unused}"]
+    expect command("HISTORY lamp 1.0.0").starts_with("OK 2\n2027-03-01T09:00:")
+    expect command("STATUS").contains("\nlamp 1.0.0 halted ")
+    expect since.was_logged("halted by=ann")
+  })
+}
+
+test "halting the wrong version doesn't pass for halting the model" {
+  with_server(() => {
+    for version in ["1.0.0", "1.0.1"] { expect command("PUBLISH lamp {version} fw.bin") == "OK" }
+    expect command("HALT lamp 1.0.0").starts_with("ERR superseded ")
+    expect command("HALT lamp 1.0.2").starts_with("ERR missing ")
+    expect command("HISTORY lamp 1.0.2").starts_with("ERR missing ")
+    expect history("lamp 1.0.0")[1].starts_with("superseded by=1.0.1 ")
   })
 }
 

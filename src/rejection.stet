@@ -8,5 +8,7 @@ pub table Rejection | message: Str {
   option            | "the options are first=1..1000000000, growth=2..1000 and tolerance=0..49"
   file              | "that file isn't in the images folder, or can't be read"
   size              | "an image has from 1 byte to 256 MiB"
+  missing           | "there's no such release"
+  superseded        | "a newer release has replaced that one, so halt the newer"
   stale             | "the model already has that version or a newer one"
 }

@@ -95,9 +95,12 @@ pub fn Rollout.recount(edit self, from: Standing, to: Standing) -> Verdict? {
   :widened
 }
 
-// A halted rollout stays halted, so that the operator can see how it ended.
+pub fn Rollout.halt(edit self) { @phase = :halted }
+
 pub fn Rollout.supersede(edit self) {
-  if @phase is :open { @phase = :superseded }
+  require @phase is :open
+
+  @phase = :superseded
 }
 
 // A rollout never gets stuck: once all of a wave's devices have been heard of, it has either

@@ -51,7 +51,6 @@ test "late successes are counted after a halt, and don't lift it" {
   expect rollout.send_out(8, :succeeded).is_empty()
   expect rollout.send_out(2, :silent) == [:halted]
   for _ in 0..2 { expect rollout.recount(:silent, :succeeded) is none }
-  rollout.supersede()
   expect rollout.phase is :halted and rollout.counts == Counts { succeeded: 10 }
 }
 

@@ -36,3 +36,11 @@ pub fn command(line: Str, connection: Str = "console") -> Text {
   close(connection)
   reply.trim_end()
 }
+
+// Returns a rollout's decisions, without their times.
+pub fn history(release: Str) -> List<Text> {
+  command("HISTORY {release}").lines()[1..].map(line => {
+    (_, rest) = line.cut(' ')
+    Text(rest else panic("a decision starts with its time"))
+  })
+}

@@ -2,20 +2,49 @@
 import server/saved_state
 import server/store
 import /share/names { Image, Model, Version }
-import ./policy { Policy }
+import ./decision { Action, Decision }
+import ./policy { Counts, Policy }
 import ./rejection { Rejection }
 import ./rollout { Rollout }
 
 pub type RolloutKey = (Model, Version)
 
-pub type State { pub readonly rollouts: store.Table<RolloutKey, Rollout> = store.Table() }
+pub type State {
+  pub readonly rollouts: store.Table<RolloutKey, Rollout> = store.Table(),
+
+  // Each rollout's decisions are numbered from 0.
+  pub readonly decisions: store.Table<(Model, Version, Int), Decision> = store.Table(),
+}
 
 pub State is store.Tables
 
 pub const database = saved_state.Database<State>.new()
 
 pub State is saved_state.Stored {
-  fn rules(_before: State, _after: State, edit _tx: saved_state.Tx) {}
+  // Logs each decision, wherever it was made.
+  fn add_to_change(before: State, edit after: State, edit tx: saved_state.Tx) {
+    _ = after.decisions.all_changes(before.decisions, ((model, version, _), _, added) => {
+      if added is some(decision) {
+        tx.log_after_commit("{model} {version}: {decision.action.describe()}")
+      }
+
+      true
+    })
+  }
+
+  // This runs after every change, and nothing is saved if a rule is broken.
+  fn rules(before: State, after: State, edit tx: saved_state.Tx) {
+    halts_last = after.rollouts.all_changes(
+      before.rollouts,
+      (_, was, now) => was?.phase != some(:halted) or now?.phase == some(:halted),
+    )
+    kept_halts_last = tx.keeps_rule("a halt is never lifted", halts_last)
+    proved require kept_halts_last
+
+    history_is_fixed = after.decisions.all_old_rows(before.decisions, _ => false)
+    kept_history = tx.keeps_rule("a decision is never changed or removed", history_is_fixed)
+    proved require kept_history
+  }
 }
 
 // Returns the version of a model's newest release, which is the only one that can be open.
@@ -24,15 +53,62 @@ pub fn State.newest(self, model: Model) -> Version? {
   version
 }
 
+// Records a decision about the wave that `judged` has open, with the counts that led to it.
+fn State.record(
+  edit self,
+  key: RolloutKey,
+  action: Action,
+  judged: Rollout,
+  counts: Counts,
+  now: Moment,
+) {
+  decision = Decision { at: now, action, wave: judged.wave, places: judged.places, counts }
+  @decisions.insert((key.0, key.1, @decisions.count_under(key)), decision)
+}
+
+// ## What operators do
+
 pub fn State.check_is_newer(self, model: Model, version: Version) {
   if @newest(model) is some(newest) and newest >= version { fail Rejection.stale }
 }
 
-pub fn State.publish(edit self, model: Model, version: Version, image: Image, policy: Policy) {
+pub fn State.publish(
+  edit self,
+  key: RolloutKey,
+  image: Image,
+  policy: Policy,
+  operator: Str,
+  now: Moment,
+) {
+  (model, version) = key
   @check_is_newer(model, version)
-  if @newest(model) is some(previous) {
-    _ = @rollouts.update((model, previous), rollout => rollout.supersede())
+  if @newest(model) is some(previous) { @supersede((model, previous), version, now) }
+
+  rollout = Rollout(image, policy)
+  @rollouts.insert(key, rollout)
+  @record(key, :published(operator), rollout, rollout.counts, now)
+}
+
+// A halted rollout stays halted, so that the operator can see how it ended.
+fn State.supersede(edit self, key: RolloutKey, by: Version, now: Moment) {
+  var rollout = @rollouts.get(key) else panic("it's the model's newest release")
+  if rollout.phase is not :open { return }
+  rollout.supersede()
+  @rollouts.put(key, rollout)
+  @record(key, :superseded(by), rollout, rollout.counts, now)
+}
+
+// Halting twice is harmless, so an operator who got no reply can just ask again.
+pub fn State.halt(edit self, key: RolloutKey, operator: Str, now: Moment) {
+  claim if succeeds { @rollouts.row(key)?.phase == some(:halted) }
+
+  var rollout = @rollouts.get(key) else fail Rejection.missing
+  match rollout.phase {
+    :halted => return
+    :superseded => fail Rejection.superseded
+    :open => rollout.halt()
   }
 
-  @rollouts.insert((model, version), Rollout(image, policy))
+  @rollouts.put(key, rollout)
+  @record(key, :halted_by(operator), rollout, rollout.counts, now)
 }
