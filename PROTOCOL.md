@@ -3,6 +3,8 @@ A device sends a request in one UDP datagram, and the server sends one reply. An
 
 Numbers are big-endian. A *name* is a length byte and 1 to 64 printable ASCII characters, with no space. A *version* is three 16-bit numbers. A *tag* is an HMAC-SHA-256, of 32 bytes, under the device's own key.
 
+The console's `KEY` gives a device's key. It's the HMAC-SHA-256, under the fleet key, of a text such as `device {4:lamp} {2:17}`, in which the model and the serial each follow their length.
+
 ## Requests
 | Field | Bytes | |
 |-|-|-|

@@ -1,5 +1,5 @@
 // Parses an operator's line into a command. README.md lists them.
-import /share/names { Model, Version }
+import /share/names { Model, Serial, Version }
 import ./policy { FirstWave, Growth, Policy, Tolerance }
 import ./rejection { Rejection }
 
@@ -7,6 +7,7 @@ pub type Command =
   | publish(model: Model, version: Version, file: Text, policy: Policy)
   | halt(model: Model, version: Version)
   | history(model: Model, version: Version)
+  | key(model: Model, serial: Serial)
   | status(model: Model?)
 
 pub fn parse(line: [u8]) -> Command {
@@ -17,14 +18,17 @@ pub fn parse(line: [u8]) -> Command {
       :publish(parse_model(model), parse_version(version), file, parse_policy(words[4..]))
     ["HALT", model, version] => :halt(parse_model(model), parse_version(version))
     ["HISTORY", model, version] => :history(parse_model(model), parse_version(version))
+    ["KEY", model, serial] => :key(parse_model(model), parse_serial(serial))
     ["STATUS"] => :status(none)
     ["STATUS", model] => :status(parse_model(model))
-    ["PUBLISH" | "HALT" | "HISTORY" | "STATUS", ..] => fail Rejection.arguments
+    ["PUBLISH" | "HALT" | "HISTORY" | "KEY" | "STATUS", ..] => fail Rejection.arguments
     else => fail Rejection.unknown
   }
 }
 
 fn parse_model(word: Str) -> Model { Model.of(word) else fail Rejection.name }
+
+fn parse_serial(word: Str) -> Serial { Serial.of(word) else fail Rejection.name }
 
 fn parse_version(word: Str) -> Version { Version.read(word) else fail Rejection.version }
 

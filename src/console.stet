@@ -1,10 +1,13 @@
 // Handles one operator's connection. A command gets its reply only once its change is on disk.
+import codec
+import keys
 import net
 import server/auth_throttle
 import server/config
 import server/listener
 import server/rules
 import ./commands { Command }
+import ./fleet
 import ./images
 import ./listings
 import ./rejection { Rejection }
@@ -21,6 +24,7 @@ pub const options: listener.Options = listener.Options {
 pub fn handle_connection(
   edit connection: listener.Connection,
   operators: config.Tokens,
+  fleet_key: keys.Key,
   image_folder: Path,
   data: Path,
 ) {
@@ -29,7 +33,7 @@ pub fn handle_connection(
   loop {
     connection.mark_idle()  // A shutdown doesn't wait for a connection that is between commands.
     line = connection.read_line(max_line_size)
-    reply = run(commands.parse(line), operator, image_folder, data) catch e {
+    reply = run(commands.parse(line), operator, fleet_key, image_folder, data) catch e {
       match e {
         Rejection(reason) => "ERR {reason.name} {reason.message}"
         else => {
@@ -56,7 +60,13 @@ fn sign_in(edit connection: listener.Connection, operators: config.Tokens) -> Te
   name
 }
 
-fn run(command: Command, operator: Str, image_folder: Path, data: Path) -> Text {
+fn run(
+  command: Command,
+  operator: Str,
+  fleet_key: keys.Key,
+  image_folder: Path,
+  data: Path,
+) -> Text {
   match command {
     :publish(model, version, file, policy) => {
       // The change checks this again. Asking now saves copying an image that would be rejected.
@@ -77,6 +87,7 @@ fn run(command: Command, operator: Str, image_folder: Path, data: Path) -> Text 
       "OK"
     }
     :history(model, version) => listing(listings.history(database.state(), (model, version)))
+    :key(model, serial) => "OK {codec.hex(fleet.device_key(fleet_key, model, serial))}"
     :status(model) => listing(listings.status(database.state(), model))
   }
 }

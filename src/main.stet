@@ -7,6 +7,7 @@ import server/config
 import server/listener
 import server/saved_state
 import ./console
+import ./fleet
 import ./state { database }
 
 // Rolls firmware out to devices in widening waves.
@@ -22,6 +23,7 @@ fn main() {
   system.private_file_modes()  // so that this machine's other users can't read what it saves
   options = cli.read<Options>("rollout")
   operators = config.tokens_from_env("OPERATORS")
+  fleet_key = fleet.read_key()
   (image_folder, data) = (options.images.path(), options.data.path())
   with saved_state.Store = database.open_in(data) {
     has_listened = database.upkeep().run(
@@ -30,7 +32,13 @@ fn main() {
         options.console,
         console.options,
         port => Console.line("ready, with the console at port {port}"),
-        connection => console.handle_connection(edit connection, operators, image_folder, data),
+        connection => console.handle_connection(
+          edit connection,
+          operators,
+          fleet_key,
+          image_folder,
+          data,
+        ),
         console.send_goodbye,
       )
     )

@@ -1,7 +1,8 @@
 // The operator's console, on the real main.
+import codec
 import tasks
 import server/scenarios { checkpoint, power_loss, send_sigterm, start, write_bytes }
-import ./scene { command, history, send, token, with_server }
+import ./scene { command, history, key_of, send, token, with_server }
 
 with scenarios
 
@@ -84,6 +85,21 @@ test "halting the wrong version doesn't pass for halting the model" {
     expect command("HALT lamp 1.0.2").starts_with("ERR missing ")
     expect command("HISTORY lamp 1.0.2").starts_with("ERR missing ")
     expect history("lamp 1.0.0")[1].starts_with("superseded by=1.0.1 ")
+  })
+}
+
+test "each device has its own key" {
+  with_server(() => {
+    expect command("KEY lamp 12") == "OK {codec.hex(key_of("lamp", "12"))}"
+    expect command("KEY lamp 12") != command("KEY lamp1 2")
+  })
+}
+
+test "the server won't start without a fleet key" {
+  with_server(() => {
+    send_sigterm()
+    result = scenarios.run_command("FLEET_KEY= --console 8090 --images images --data data")
+    expect result.exit_code == 2 and result.stderr.contains("FLEET_KEY")
   })
 }
 

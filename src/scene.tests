@@ -1,8 +1,15 @@
 // Helpers for the tests that run the real main on a simulated network, disk and clock.
+import sha256
 import server/scenarios { close, write_bytes }
 import ./main
 
 pub const token = "0123456789abcdef0123456789abcdef"
+const fleet_key = "a fleet key that is only for tests"
+
+// Works out a device's key as PROTOCOL.md says, without asking the server.
+pub fn key_of(model: Str, serial: Str) -> [u8; 32] {
+  sha256.hmac_bytes(fleet_key, "device \{{model.size}:{model}} \{{serial.size}:{serial}}")
+}
 
 // Two whole blocks and part of a third, with no two alike.
 pub fn firmware() -> List<u8> { List.filled_by(2_500, i => u8(i % 251)) }
@@ -12,6 +19,7 @@ pub fn with_server(scene: fn()) {
     main.main,
     settings: [
       "OPERATORS=ann:{token}",
+      "FLEET_KEY={fleet_key}",
       "--console",
       "8090",
       "--images",
