@@ -1,6 +1,8 @@
 // A firmware server that rolls each release out in widening waves. README.md says how to use it.
 import cli
+import keys
 import net
+import serving
 import system
 import tasks
 import server/config
@@ -9,12 +11,23 @@ import server/saved_state
 import ./console
 import ./fleet
 import ./state { database }
+import ./udp
 
 // Rolls firmware out to devices in widening waves.
 data Options is cli.Cli {
-  console: net.Port,  // the TCP port for operators, on this machine
-  images: cli.File,   // the folder that operators publish images from
-  data: cli.File,     // the folder that the server keeps its data in
+  listen: net.Address,  // the UDP address for devices
+  console: net.Port,    // the TCP port for operators, on this machine
+  images: cli.File,     // the folder that operators publish images from
+  data: cli.File,       // the folder that the server keeps its data in
+}
+
+// Runs until the console's listener shuts down, which cancels it.
+fn serve_devices(socket: net.Socket, fleet_key: keys.Key) {
+  udp.serve(socket, fleet_key)
+  if not tasks.is_canceled() {
+    Log.line("the devices' socket failed")
+    tasks.quit(1)
+  }
 }
 
 // The exit code is 2 for a bad setting, 3 if the data is in use, 4 if it's damaged, and 1 for any
@@ -26,6 +39,8 @@ fn main() {
   fleet_key = fleet.read_key()
   (image_folder, data) = (options.images.path(), options.data.path())
   with saved_state.Store = database.open_in(data) {
+    _serving = serving.begin()
+    socket = net.listen_udp(options.listen.host, options.listen.port)
     has_listened = database.upkeep().run(
       () => listener.serve(
         "127.0.0.1",
@@ -40,6 +55,7 @@ fn main() {
           data,
         ),
         console.send_goodbye,
+        background: () => serve_devices(socket, fleet_key),
       )
     )
     if not has_listened { tasks.quit(1) }

@@ -98,7 +98,8 @@ test "each device has its own key" {
 test "the server won't start without a fleet key" {
   with_server(() => {
     send_sigterm()
-    result = scenarios.run_command("FLEET_KEY= --console 8090 --images images --data data")
+    result =
+      scenarios.run_command("FLEET_KEY= --listen :8091 --console 8090 --images images --data data")
     expect result.exit_code == 2 and result.stderr.contains("FLEET_KEY")
   })
 }

@@ -1,7 +1,14 @@
 // Helpers for the tests that run the real main on a simulated network, disk and clock.
+import net
 import sha256
-import server/scenarios { close, write_bytes }
+import server/scenarios { close, udp_connect_to, write_bytes }
+import /share/names { Model, Serial, Version }
+import /share/wire { Question, Reply, Request }
 import ./main
+
+pub const device_port: net.Port = 8091
+pub const v1 = Version { major: 1, minor: 0, patch: 0 }
+pub const v2 = Version { major: 2, minor: 0, patch: 0 }
 
 pub const token = "0123456789abcdef0123456789abcdef"
 const fleet_key = "a fleet key that is only for tests"
@@ -20,6 +27,7 @@ pub fn with_server(scene: fn()) {
     settings: [
       "OPERATORS=ann:{token}",
       "FLEET_KEY={fleet_key}",
+      "--listen=0.0.0.0:{device_port}",
       "--console",
       "8090",
       "--images",
@@ -51,4 +59,31 @@ pub fn history(release: Str) -> List<Text> {
     (_, rest) = line.cut(' ')
     Text(rest else panic("a decision starts with its time"))
   })
+}
+
+// Returns the phase and the counts of a model's newest rollout, without those that are 0.
+pub fn counts(model: Str) -> Text {
+  listing = command("STATUS {model}")
+  words = (listing.lines().last() else "").words().list()
+  words[2..words.size - 2].filter(word => not word.ends_with("=0")).join(" ")
+}
+
+pub data Device { model: Model, serial: Serial }
+
+pub fn lamp(number: Int) -> Device { Device { model: "lamp", serial: Serial("{number}") } }
+
+// Sends one datagram from the named socket. Returns none if its reply doesn't come.
+pub fn exchange(socket: Str, request: Request) -> Reply? {
+  key = key_of(request.model, request.serial)
+  datagram = wire.encode_request(request, key)
+  udp_connect_to(socket, device_port)
+  wire.decode_reply(write_bytes(socket, datagram, 5s).bytes(), datagram, key)
+}
+
+// Gets a pass, and then asks.
+pub fn Device.ask(self, question: Question, socket: Str = "") -> Reply? {
+  name = "{@model} {@serial} {socket}"
+  request = Request { nonce: 1, pass: 0, model: @model, serial: @serial, question }
+  :retry(pass) = try exchange(name, request) else panic("it was answered without a pass")
+  exchange(name, Request { ..request, nonce: 2, pass })
 }

@@ -1,16 +1,23 @@
 // The stored data, and the rules that every change to it has to follow.
 import server/saved_state
 import server/store
-import /share/names { Image, Model, Version }
+import /share/names { Image, Model, Serial, Version }
+import /share/wire { Refusal }
 import ./decision { Action, Decision }
-import ./policy { Counts, Policy }
+import ./policy { Counts, Policy, Standing }
 import ./rejection { Rejection }
 import ./rollout { Rollout }
 
 pub type RolloutKey = (Model, Version)
+pub type InstallKey = (Model, Version, Serial)
+
+// One device's part in one release. `release` repeats the start of the row's key, because the rule
+// that adds up the counts only sees rows.
+pub data Install { release: RolloutKey, standing: Standing }
 
 pub type State {
   pub readonly rollouts: store.Table<RolloutKey, Rollout> = store.Table(),
+  pub readonly installs: store.Table<InstallKey, Install> = store.Table(),
 
   // Each rollout's decisions are numbered from 0.
   pub readonly decisions: store.Table<(Model, Version, Int), Decision> = store.Table(),
@@ -111,4 +118,44 @@ pub fn State.halt(edit self, key: RolloutKey, operator: Str, now: Moment) {
 
   @rollouts.put(key, rollout)
   @record(key, :halted_by(operator), rollout, rollout.counts, now)
+}
+
+// ## What devices do
+
+fn check_is_open(rollout: Rollout) fails Refusal {
+  match rollout.phase {
+    :open => {}
+    :halted => fail :halted
+    :superseded => fail :superseded
+  }
+}
+
+// Returns the release that a device may download, whether or not it has taken its place yet.
+pub fn State.release_for(self, model: Model, serial: Serial, running: Version) -> (Version, Rollout)
+    fails Refusal {
+  version = @newest(model) else fail :nothing_newer
+  if version <= running { fail :nothing_newer }
+  rollout = @rollouts.get((model, version)) else panic("it's the model's newest release")
+  check_is_open(rollout)
+  if not @installs.has((model, version, serial)) and not rollout.has_room() { fail :wave_full }
+  (version, rollout)
+}
+
+// Gives a device a place in its model's open wave, unless it has one, and returns what to download.
+pub fn State.admit(edit self, model: Model, serial: Serial, running: Version) -> (Version, Image) {
+  // No device is offered a downgrade.
+  claim if succeeds { result.0 > running }
+
+  (version, offered) = @release_for(model, serial, running)
+  if not @installs.has((model, version, serial)) {
+    var rollout = copy offered
+    rollout.admit()
+    @rollouts.put((model, version), rollout)
+    @installs.insert((model, version, serial), Install {
+      release: (model, version),
+      standing: :downloading,
+    })
+  }
+
+  (version, offered.image)
 }

@@ -1,0 +1,32 @@
+// Answers a device that has proved who it is. A reply is only sent once what it says is on disk.
+import error
+import server/rules
+import /share/wire { Refusal, Reply, Request }
+import ./state { database }
+
+pub fn answer(request: Request) -> Reply {
+  try_to_answer(request) catch e {
+    match e {
+      Refusal(refusal) => :refused(refusal)
+      error.Error(failure) => {
+        Log.line("can't answer a device: {failure}")
+        :refused(:busy)
+      }
+    }
+  }
+}
+
+fn try_to_answer(request: Request) -> Reply {
+  Request { model, serial, question, .. } = request
+  match question {
+    :check(running) => {
+      // Most checks are refused, and those needn't wait in line for a change.
+      _ = database.state().release_for(model, serial, running)
+      (version, image) =
+        database.change(rules.no_caller(), (state, _) => state.admit(model, serial, running))
+      :offer(version, image)
+    }
+    :block(_, _) | :install(_) => :refused(:not_admitted)
+    :report(_, _) => :refused(:not_permitted)
+  }
+}

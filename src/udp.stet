@@ -1,0 +1,56 @@
+// Receives devices' datagrams, and answers those that are signed and come from where they say.
+import keys
+import net
+import sha256
+import tasks
+import /share/wire { Reply }
+import ./answers
+import ./fleet
+
+data Datagram { sender: net.Peer, bytes: List<u8> }
+
+// Gives each datagram a task of its own, so one that waits for the disk holds up no other. Returns
+// when it's canceled or the socket fails.
+pub fn serve(socket: net.Socket, fleet_key: keys.Key) {
+  pass_key = Random.bytes(32)
+  tasks.workers<Datagram>(
+    limits: tasks.request_limits,
+    () => next_datagram(socket),
+    datagram => {
+      reply = reply_to(datagram, fleet_key, pass_key) else return
+
+      // If this is lost, the device asks again.
+      _ = Udp.reply(socket, datagram.sender, reply)
+    },
+  )
+}
+
+fn next_datagram(socket: net.Socket) -> tasks.Next<Datagram> {
+  var bytes = List<u8>()
+  match Udp.receive(socket, edit bytes, wire.max_request_size) {
+    :ok(_, sender) => :ok(Datagram { sender, bytes })
+    :refused | :timed_out => :not_yet
+    :closed | :canceled | :malformed => :done
+  }
+}
+
+fn reply_to(datagram: Datagram, fleet_key: keys.Key, pass_key: [u8]) -> List<u8>? {
+  request = try wire.decode_request(datagram.bytes)
+  key = fleet.device_key(fleet_key, request.model, request.serial) catch e {
+    Log.line("can't check a datagram: {e}")
+    return none
+  }
+
+  if not wire.is_signed(datagram.bytes, key) { return none }
+  pass = pass_for(datagram.sender, pass_key)
+  reply: Reply = if request.pass == pass { answers.answer(request) } else { :retry(pass) }
+  wire.encode_reply(reply, datagram.bytes, key)
+}
+
+// Only someone who receives at an address can know its pass. Without that test, a small request
+// with a forged sender would have a large block sent to a stranger.
+fn pass_for(sender: net.Peer, pass_key: [u8]) -> u64 {
+  address = sender.endpoint() else panic("a UDP sender has an address")
+  hour = Clock.now().seconds() / 3_600
+  sha256.hmac_bytes(pass_key, "{address} {hour}").be64(0) else panic("a hash has 32 bytes")
+}
