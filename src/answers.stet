@@ -1,22 +1,22 @@
 // Answers a device that has proved who it is. A reply is only sent once what it says is on disk.
-import error
 import server/rules
 import /share/wire { Refusal, Reply, Request }
+import ./images
 import ./state { database }
 
-pub fn answer(request: Request) -> Reply {
-  try_to_answer(request) catch e {
+pub fn answer(request: Request, data: Path) -> Reply {
+  try_to_answer(request, data) catch e {
     match e {
       Refusal(refusal) => :refused(refusal)
-      error.Error(failure) => {
-        Log.line("can't answer a device: {failure}")
+      else => {
+        Log.line("can't answer a device: {e}")
         :refused(:busy)
       }
     }
   }
 }
 
-fn try_to_answer(request: Request) -> Reply {
+fn try_to_answer(request: Request, data: Path) -> Reply {
   Request { model, serial, question, .. } = request
   match question {
     :check(running) => {
@@ -26,7 +26,11 @@ fn try_to_answer(request: Request) -> Reply {
         database.change(rules.no_caller(), (state, _) => state.admit(model, serial, running))
       :offer(version, image)
     }
-    :block(_, _) | :install(_) => :refused(:not_admitted)
+    :block(version, index) => {
+      image = database.state().place_of((model, version, serial)).image
+      :block(images.read_block(data, image, index))
+    }
+    :install(_) => :refused(:not_admitted)
     :report(_, _) => :refused(:not_permitted)
   }
 }

@@ -1,9 +1,11 @@
 // The server's own copies of published images. It serves those, so that overwriting the operator's
 // file can't change a release that's under way.
 import codec
+import error
 import io
 import sha256
 import /share/names { Image, ImageSize, max_image_size }
+import /share/wire { block_size, Refusal }
 import ./rejection { Rejection }
 
 // Returns the contents of a file in the operator's folder.
@@ -21,6 +23,13 @@ pub fn keep(data: Path, contents: [u8]) -> Image {
   io.make_folders("{data}/images")
   io.save(path_of(data, image), contents)
   image
+}
+
+pub fn read_block(data: Path, image: Image, index: u32) -> List<u8> {
+  start = Int(index) * block_size
+  if start >= image.size { fail Refusal.no_such_block }
+  io.open(path_of(data, image)).read_exact(start, min(block_size, image.size - start))
+    else fail error.other("the copy of image {codec.hex(image.digest)} is cut short")
 }
 
 fn path_of(data: Path, image: Image) -> Path { "{data}/images/{codec.hex(image.digest)}" }

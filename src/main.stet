@@ -22,8 +22,8 @@ data Options is cli.Cli {
 }
 
 // Runs until the console's listener shuts down, which cancels it.
-fn serve_devices(socket: net.Socket, fleet_key: keys.Key) {
-  udp.serve(socket, fleet_key)
+fn serve_devices(socket: net.Socket, fleet_key: keys.Key, data: Path) {
+  udp.serve(socket, fleet_key, data)
   if not tasks.is_canceled() {
     Log.line("the devices' socket failed")
     tasks.quit(1)
@@ -55,7 +55,7 @@ fn main() {
           data,
         ),
         console.send_goodbye,
-        background: () => serve_devices(socket, fleet_key),
+        background: () => serve_devices(socket, fleet_key, data),
       )
     )
     if not has_listened { tasks.quit(1) }

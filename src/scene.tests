@@ -87,3 +87,9 @@ pub fn Device.ask(self, question: Question, socket: Str = "") -> Reply? {
   :retry(pass) = try exchange(name, request) else panic("it was answered without a pass")
   exchange(name, Request { ..request, nonce: 2, pass })
 }
+
+// Publishes 2.0.0 for lamps with these options, and has lamps 1 to `admitted` take their places.
+pub fn start_rollout(options: Str, admitted: Int) {
+  expect command("PUBLISH lamp 2.0.0 fw.bin {options}") == "OK"
+  for number in 1..=admitted { expect lamp(number).ask(:check(v1)) is some(:offer(_, _)) }
+}

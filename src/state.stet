@@ -159,3 +159,11 @@ pub fn State.admit(edit self, model: Model, serial: Serial, running: Version) ->
 
   (version, offered.image)
 }
+
+// Returns the rollout, if it's open and the device has a place in it.
+pub fn State.place_of(self, key: InstallKey) -> Rollout fails Refusal {
+  rollout = @rollouts.get((key.0, key.1)) else fail :not_admitted
+  check_is_open(rollout)
+  if not @installs.has(key) { fail :not_admitted }
+  rollout
+}

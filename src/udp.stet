@@ -11,13 +11,13 @@ data Datagram { sender: net.Peer, bytes: List<u8> }
 
 // Gives each datagram a task of its own, so one that waits for the disk holds up no other. Returns
 // when it's canceled or the socket fails.
-pub fn serve(socket: net.Socket, fleet_key: keys.Key) {
+pub fn serve(socket: net.Socket, fleet_key: keys.Key, data: Path) {
   pass_key = Random.bytes(32)
   tasks.workers<Datagram>(
     limits: tasks.request_limits,
     () => next_datagram(socket),
     datagram => {
-      reply = reply_to(datagram, fleet_key, pass_key) else return
+      reply = reply_to(datagram, fleet_key, pass_key, data) else return
 
       // If this is lost, the device asks again.
       _ = Udp.reply(socket, datagram.sender, reply)
@@ -34,7 +34,7 @@ fn next_datagram(socket: net.Socket) -> tasks.Next<Datagram> {
   }
 }
 
-fn reply_to(datagram: Datagram, fleet_key: keys.Key, pass_key: [u8]) -> List<u8>? {
+fn reply_to(datagram: Datagram, fleet_key: keys.Key, pass_key: [u8], data: Path) -> List<u8>? {
   request = try wire.decode_request(datagram.bytes)
   key = fleet.device_key(fleet_key, request.model, request.serial) catch e {
     Log.line("can't check a datagram: {e}")
@@ -43,7 +43,7 @@ fn reply_to(datagram: Datagram, fleet_key: keys.Key, pass_key: [u8]) -> List<u8>
 
   if not wire.is_signed(datagram.bytes, key) { return none }
   pass = pass_for(datagram.sender, pass_key)
-  reply: Reply = if request.pass == pass { answers.answer(request) } else { :retry(pass) }
+  reply: Reply = if request.pass == pass { answers.answer(request, data) } else { :retry(pass) }
   wire.encode_reply(reply, datagram.bytes, key)
 }
 
