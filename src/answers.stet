@@ -30,7 +30,20 @@ fn try_to_answer(request: Request, data: Path) -> Reply {
       image = database.state().place_of((model, version, serial)).image
       :block(images.read_block(data, image, index))
     }
-    :install(_) => :refused(:not_admitted)
-    :report(_, _) => :refused(:not_permitted)
+    :install(version) => {
+      database.change(
+        rules.no_caller(),
+        (state, tx) => state.permit((model, version, serial), tx.now),
+      )
+      :permitted
+    }
+    :report(version, outcome) => {
+      database.change(rules.no_caller(), (state, tx) => {
+        tx.allow_when_full()  // A full disk mustn't put off a halt.
+        state.report((model, version, serial), outcome, tx.now)
+      })
+
+      :recorded
+    }
   }
 }

@@ -3,7 +3,7 @@ import net
 import sha256
 import server/scenarios { close, udp_connect_to, write_bytes }
 import /share/names { Model, Serial, Version }
-import /share/wire { Question, Reply, Request }
+import /share/wire { Outcome, Question, Reply, Request }
 import ./main
 
 pub const device_port: net.Port = 8091
@@ -92,4 +92,15 @@ pub fn Device.ask(self, question: Question, socket: Str = "") -> Reply? {
 pub fn start_rollout(options: Str, admitted: Int) {
   expect command("PUBLISH lamp 2.0.0 fw.bin {options}") == "OK"
   for number in 1..=admitted { expect lamp(number).ask(:check(v1)) is some(:offer(_, _)) }
+}
+
+pub fn Device.install(self) { expect @ask(:install(v2)) == :permitted }
+
+pub fn Device.report(self, outcome: Outcome) { expect @ask(:report(v2, outcome)) == :recorded }
+
+// Takes a device all the way through 2.0.0.
+pub fn Device.update(self, outcome: Outcome) {
+  expect @ask(:check(v1)) is some(:offer(_, _))
+  @install()
+  @report(outcome)
 }

@@ -2,7 +2,7 @@
 import server/saved_state
 import server/store
 import /share/names { Image, Model, Serial, Version }
-import /share/wire { Refusal }
+import /share/wire { Outcome, Refusal }
 import ./decision { Action, Decision }
 import ./policy { Counts, Policy, Standing }
 import ./rejection { Rejection }
@@ -130,6 +130,8 @@ fn check_is_open(rollout: Rollout) fails Refusal {
   }
 }
 
+pub fn State.standing_of(self, key: InstallKey) -> Standing? { @installs.get(key)?.standing }
+
 // Returns the release that a device may download, whether or not it has taken its place yet.
 pub fn State.release_for(self, model: Model, serial: Serial, running: Version) -> (Version, Rollout)
     fails Refusal {
@@ -137,7 +139,12 @@ pub fn State.release_for(self, model: Model, serial: Serial, running: Version) -
   if version <= running { fail :nothing_newer }
   rollout = @rollouts.get((model, version)) else panic("it's the model's newest release")
   check_is_open(rollout)
-  if not @installs.has((model, version, serial)) and not rollout.has_room() { fail :wave_full }
+  match @standing_of((model, version, serial)) {
+    none => if not rollout.has_room() { fail :wave_full }
+    some(:downloading | :installing | :silent) => {}
+    some(:succeeded | :failed) => fail :reported
+  }
+
   (version, rollout)
 }
 
@@ -164,6 +171,64 @@ pub fn State.admit(edit self, model: Model, serial: Serial, running: Version) ->
 pub fn State.place_of(self, key: InstallKey) -> Rollout fails Refusal {
   rollout = @rollouts.get((key.0, key.1)) else fail :not_admitted
   check_is_open(rollout)
-  if not @installs.has(key) { fail :not_admitted }
-  rollout
+  match @standing_of(key) {
+    none => fail :not_admitted
+    some(:downloading | :installing | :silent) => rollout
+    some(:succeeded | :failed) => fail :reported
+  }
+}
+
+// Lets a device install, or else fails. A device whose reply was lost asks again, and is only told
+// yes if the release is still open.
+pub fn State.permit(edit self, key: InstallKey, now: Moment) fails Refusal {
+  spec is_open = (old @rollouts).row((key.0, key.1))?.phase == some(:open)
+  spec was = (old @installs).row(key)?.standing
+
+  claim succeeds == (is_open and was is some(:downloading | :installing | :silent))
+
+  // The harm: no device installs without being counted, so none can be bricked unnoticed.
+  claim if succeeds { @installs.row(key)?.standing is some(:installing | :silent) }
+
+  _ = @place_of(key)
+  if @standing_of(key) == some(:downloading) { @move(key, :installing, now) }
+}
+
+// Counts a device's report, even one that's late or comes after a halt.
+pub fn State.report(edit self, key: InstallKey, outcome: Outcome, now: Moment) fails Refusal {
+  spec was = (old @installs).row(key)?.standing
+
+  claim succeeds == (was is some(:installing | :silent | :succeeded | :failed))
+
+  // A failure is never hidden by a success, whichever arrives first.
+  claim if succeeds {
+    @installs.row(key)?.standing
+      == some(if outcome is :failed or was == some(:failed) { :failed } else { :succeeded })
+  }
+
+  match (@standing_of(key), outcome) {
+    (none | some(:downloading), _) => fail :not_permitted
+    (some(:installing | :silent), :succeeded) => @move(key, :succeeded, now)
+    (some(:installing | :silent | :succeeded), :failed) => @move(key, :failed, now)
+    (some(:succeeded), :succeeded) | (some(:failed), _) => {}
+  }
+}
+
+// Changes a device's standing and its rollout's counts together, and records what that leads to.
+fn State.move(edit self, key: InstallKey, to: Standing, now: Moment) {
+  (install, judged) = @rows_of(key)
+  var rollout = copy judged
+  verdict = rollout.recount(install.standing, to)
+  @installs.put(key, Install { ..install, standing: to })
+  @rollouts.put(install.release, rollout)
+  match verdict {
+    some(:widened) => @record(install.release, :widened, judged, rollout.counts, now)
+    some(:halted) => @record(install.release, :halted, judged, rollout.counts, now)
+    none => {}
+  }
+}
+
+fn State.rows_of(self, key: InstallKey) -> (Install, Rollout) {
+  install = @installs.get(key) else panic("the device has a place")
+  if install.release != (key.0, key.1) { panic("a row is stored under its own release") }
+  (install, @rollouts.get(install.release) else panic("a rollout is never removed"))
 }
