@@ -1,6 +1,7 @@
 // Parses an operator's line into a command. README.md lists them.
+import time
 import /share/names { Model, Serial, Version }
-import ./policy { FirstWave, Growth, Policy, Tolerance }
+import ./policy { FirstWave, Growth, Policy, Tolerance, Window }
 import ./rejection { Rejection }
 
 pub type Command =
@@ -46,12 +47,21 @@ fn set_option(edit policy: Policy, option: Str) -> ()? {
     "first" => policy.first = try FirstWave.of(try value.parse_digits(10))
     "growth" => policy.growth = try Growth.of(try value.parse_digits(10))
     "tolerance" => policy.tolerance = try Tolerance.of(try value.parse_digits(10))
+    "download" => policy.download = try parse_window(value)
+    "silence" => policy.silence = try parse_window(value)
     else => return none
   }
 
   some(())
 }
 
+fn parse_window(text: Str) -> Window? {
+  length = try time.parse_duration(text)
+  if length == Duration.from_seconds(length.seconds()) { Window.of(length.seconds()) } else { none }
+}
+
+expect parse_window("1h30m") == 5_400
+expect parse_window(each("", "30", "0s", "-5s", "1500ms", "366d")) is none
 expect parse("STATUS  lamp ") == :status("lamp")
 expect parse(each("", "status", "GET / HTTP/1.1")) fails :unknown
 expect parse("PUBLISH lamp 1.0.0") fails :arguments

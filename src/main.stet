@@ -11,6 +11,7 @@ import server/saved_state
 import ./console
 import ./fleet
 import ./state { database }
+import ./timekeeper
 import ./udp
 
 // Rolls firmware out to devices in widening waves.
@@ -23,7 +24,7 @@ data Options is cli.Cli {
 
 // Runs until the console's listener shuts down, which cancels it.
 fn serve_devices(socket: net.Socket, fleet_key: keys.Key, data: Path) {
-  udp.serve(socket, fleet_key, data)
+  tasks.cancel_when(() => udp.serve(socket, fleet_key, data), timekeeper.run)
   if not tasks.is_canceled() {
     Log.line("the devices' socket failed")
     tasks.quit(1)

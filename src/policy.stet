@@ -9,10 +9,15 @@ pub type Growth = Int where 2 <= it <= 1_000
 // Under half, so that the successes which widened one wave are never enough for the next.
 pub type Tolerance = Int where 0 <= it <= 49
 
+// A time limit in seconds, of up to a year.
+pub type Window = Int where 1 <= it <= 365 * 86_400
+
 pub data Policy {
   first: FirstWave = 20,      // The number of places in the first wave.
   growth: Growth = 5,         // Widening multiplies the places by this.
   tolerance: Tolerance = 10,  // The percentage of devices that may fail or go silent.
+  download: Window = 3_600,   // How long a device keeps its place without asking to install.
+  silence: Window = 1_800,    // How long it has to report, from its first permission.
 }
 
 // Where a device has got to with one release.

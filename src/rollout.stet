@@ -45,6 +45,13 @@ pub fn Rollout.admit(edit self) {
   @counts.downloading += 1
 }
 
+// Takes back the place of a device that never asked to install.
+pub fn Rollout.free_place(edit self) {
+  require @counts.downloading > 0
+
+  @counts.downloading -= 1
+}
+
 // The share of devices that have failed or gone silent is over the tolerance.
 pub spec fn is_failing(policy: Policy, counts: Counts) -> Bool {
   bad = counts.failed + counts.silent

@@ -13,11 +13,25 @@ pub type InstallKey = (Model, Version, Serial)
 
 // One device's part in one release. `release` repeats the start of the row's key, because the rule
 // that adds up the counts only sees rows.
-pub data Install { release: RolloutKey, standing: Standing }
+pub data Install {
+  release: RolloutKey,
+  standing: Standing,
+  deadline: Int?,  // By the State's clock. It has one while it's downloading or installing.
+}
+
+pub data InstallIndexes { deadline: store.Index<Int> }
+
+pub InstallIndexes is store.Indexes<InstallKey, Install> {
+  fn add_keys(edit self, _key: InstallKey, install: Install) {
+    if install.deadline is some(deadline) { @deadline.add(deadline) }
+  }
+}
 
 pub type State {
+  pub readonly clock: Int = 0,  // In seconds. timekeeper.stet says why it isn't the date.
   pub readonly rollouts: store.Table<RolloutKey, Rollout> = store.Table(),
-  pub readonly installs: store.Table<InstallKey, Install> = store.Table(),
+  pub readonly installs: store.Table<InstallKey, Install, store.InMemory, InstallIndexes> =
+    store.Table(),
 
   // Each rollout's decisions are numbered from 0.
   pub readonly decisions: store.Table<(Model, Version, Int), Decision> = store.Table(),
@@ -41,17 +55,24 @@ pub State is saved_state.Stored {
 
   // This runs after every change, and nothing is saved if a rule is broken.
   fn rules(before: State, after: State, edit tx: saved_state.Tx) {
-    halts_last = after.rollouts.all_changes(
-      before.rollouts,
-      (_, was, now) => was?.phase != some(:halted) or now?.phase == some(:halted),
-    )
-    kept_halts_last = tx.keeps_rule("a halt is never lifted", halts_last)
-    proved require kept_halts_last
+    kept_halts = tx.keeps_rule("a halt is never lifted", halts_last(before, after))
+    proved require kept_halts
 
-    history_is_fixed = after.decisions.all_old_rows(before.decisions, _ => false)
-    kept_history = tx.keeps_rule("a decision is never changed or removed", history_is_fixed)
+    kept_history =
+      tx.keeps_rule("a decision is never changed or removed", history_is_fixed(before, after))
     proved require kept_history
   }
+}
+
+fn halts_last(before: State, after: State) -> Bool {
+  after.rollouts.all_changes(
+    before.rollouts,
+    (_, was, now) => was?.phase != some(:halted) or now?.phase == some(:halted),
+  )
+}
+
+fn history_is_fixed(before: State, after: State) -> Bool {
+  after.decisions.all_old_rows(before.decisions, _ => false)
 }
 
 // Returns the version of a model's newest release, which is the only one that can be open.
@@ -161,6 +182,7 @@ pub fn State.admit(edit self, model: Model, serial: Serial, running: Version) ->
     @installs.insert((model, version, serial), Install {
       release: (model, version),
       standing: :downloading,
+      deadline: @clock + rollout.policy.download,
     })
   }
 
@@ -213,12 +235,56 @@ pub fn State.report(edit self, key: InstallKey, outcome: Outcome, now: Moment) f
   }
 }
 
+// ## What time does
+
+pub fn State.has_deadlines(self) -> Bool {
+  not @installs.all_by(it => it.deadline).limit(1).keys().is_empty()
+}
+
+pub fn State.tick(edit self) { @clock += 1 }
+
+// A deadline has to be passed and not just reached, since its first tick may have come at once.
+pub fn State.overdue(self, limit: Size) -> List<InstallKey> {
+  @installs.all_by(it => it.deadline).before(@clock).limit(limit).keys()
+}
+
+// An overdue device that never asked to install loses its place, and one that did counts as silent.
+pub fn State.expire(edit self, key: InstallKey, now: Moment) {
+  spec was = (old @installs).row(key)
+  spec is_overdue = was?.deadline is some(deadline) and deadline < old @clock
+
+  claim if is_overdue and was?.standing == some(:installing) {
+    @installs.row(key)?.standing == some(:silent)
+  }
+
+  // No device is given up on early.
+  claim if not is_overdue { @installs.row(key) == was }
+
+  // It may have called since it was found to be overdue.
+  if not (@installs.get(key)?.deadline is some(due) and due < @clock) { return }
+
+  (install, rollout) = @rows_of(key)
+  match install.standing {
+    :downloading => {
+      var freed = copy rollout
+      freed.free_place()
+      @installs.remove(key)
+      @rollouts.put(install.release, freed)
+    }
+    :installing => @move(key, :silent, now)
+    :silent | :succeeded | :failed => panic("it has no deadline")
+  }
+}
+
+// ## Counting
+
 // Changes a device's standing and its rollout's counts together, and records what that leads to.
 fn State.move(edit self, key: InstallKey, to: Standing, now: Moment) {
   (install, judged) = @rows_of(key)
   var rollout = copy judged
   verdict = rollout.recount(install.standing, to)
-  @installs.put(key, Install { ..install, standing: to })
+  deadline: Int? = if to is :installing { @clock + rollout.policy.silence } else { none }
+  @installs.put(key, Install { ..install, standing: to, deadline })
   @rollouts.put(install.release, rollout)
   match verdict {
     some(:widened) => @record(install.release, :widened, judged, rollout.counts, now)

@@ -1,0 +1,38 @@
+// Advances the State's clock, and acts on the deadlines that pass.
+//
+// That clock counts the seconds in which the server was running and could save. The date wouldn't
+// do: after an outage, or a jump of the machine's clock, devices that had no chance to be heard
+// would count as silent, and a halt can't be undone.
+import tasks
+import server/rules
+import ./state { database }
+
+// Changes that are made together share their waits for the disk.
+const batch_size = 1_000
+
+// Runs until it's canceled.
+pub fn run() {
+  while tasks.sleep(1s) is :woke {
+    // With no deadline to measure, an idle server leaves its disk alone.
+    if not database.state().has_deadlines() { continue }
+    tick() catch e {
+      if not tasks.is_canceled() { Log.line("can't keep time, so deadlines are put off: {e}") }
+    }
+  }
+}
+
+fn tick() {
+  database.change(rules.no_caller(), (state, tx) => {
+    tx.allow_when_full()  // A full disk mustn't put off a halt.
+    state.tick()
+  })
+
+  loop {
+    overdue = database.state().overdue(batch_size)
+    if overdue.is_empty() { return }
+    _ = tasks.map(overdue, key => database.change(rules.no_caller(), (state, tx) => {
+      tx.allow_when_full()
+      state.expire(key, tx.now)
+    }))
+  }
+}
