@@ -1,5 +1,6 @@
 // Answers a device that has proved who it is. A reply is only sent once what it says is on disk.
 import server/rules
+import server/saved_state
 import /share/wire { Refusal, Reply, Request }
 import ./images
 import ./state { database }
@@ -17,6 +18,11 @@ pub fn answer(request: Request, data: Path) -> Reply {
 }
 
 fn try_to_answer(request: Request, data: Path) -> Reply {
+  // Permission is only the answer to a request for it, and only once a change has been saved.
+  claim if succeeds and result is :permitted {
+    request.question is :install(_) and saved_state.Database.change returned _
+  }
+
   Request { model, serial, question, .. } = request
   match question {
     :check(running) => {

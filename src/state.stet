@@ -1,4 +1,6 @@
-// The stored data, and the rules that every change to it has to follow.
+// The stored data, and each way to change it. Nothing here waits or reads the time.
+part state_rules
+
 import server/saved_state
 import server/store
 import /share/names { Image, Model, Serial, Version }
@@ -40,40 +42,6 @@ pub type State {
 pub State is store.Tables
 
 pub const database = saved_state.Database<State>.new()
-
-pub State is saved_state.Stored {
-  // Logs each decision, wherever it was made.
-  fn add_to_change(before: State, edit after: State, edit tx: saved_state.Tx) {
-    _ = after.decisions.all_changes(before.decisions, ((model, version, _), _, added) => {
-      if added is some(decision) {
-        tx.log_after_commit("{model} {version}: {decision.action.describe()}")
-      }
-
-      true
-    })
-  }
-
-  // This runs after every change, and nothing is saved if a rule is broken.
-  fn rules(before: State, after: State, edit tx: saved_state.Tx) {
-    kept_halts = tx.keeps_rule("a halt is never lifted", halts_last(before, after))
-    proved require kept_halts
-
-    kept_history =
-      tx.keeps_rule("a decision is never changed or removed", history_is_fixed(before, after))
-    proved require kept_history
-  }
-}
-
-fn halts_last(before: State, after: State) -> Bool {
-  after.rollouts.all_changes(
-    before.rollouts,
-    (_, was, now) => was?.phase != some(:halted) or now?.phase == some(:halted),
-  )
-}
-
-fn history_is_fixed(before: State, after: State) -> Bool {
-  after.decisions.all_old_rows(before.decisions, _ => false)
-}
 
 // Returns the version of a model's newest release, which is the only one that can be open.
 pub fn State.newest(self, model: Model) -> Version? {

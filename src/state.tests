@@ -1,0 +1,83 @@
+// These tests break each of the State's rules on purpose, which the server never does.
+
+const version = Version { major: 2, minor: 0, patch: 0 }
+const release: RolloutKey = ("lamp", version)
+const image = Image { size: 1, digest: [0; 32] }
+const two_places = Policy { first: 2, growth: 2 }
+const now = Moment.epoch()
+
+fn key(serial: Serial) -> InstallKey { ("lamp", version, serial) }
+
+// Lamp a is downloading, and lamp b has succeeded.
+fn under_way() -> State {
+  var state = State {}
+  state.publish(release, image, two_places, "ann", now)
+  for serial in ["a", "b"] {
+    _ = state.admit("lamp", Serial(serial), Version { ..version, major: 1 })
+  }
+
+  state.permit(key("b"), now)
+  state.report(key("b"), :succeeded, now)
+  state
+}
+
+// Returns the name of the first rule that the change breaks.
+fn broken_rule(before: State, after: State) -> Text? {
+  var tx = saved_state.fake_tx("", now)
+  saved_state.run_rules(before, after, edit tx)
+  tx.broken_rule.map(rule => "{rule.text()}")
+}
+
+test "a wave can't be made wider by hand" {
+  var after = under_way()
+  after.rollouts.put(release, Rollout(image, Policy { ..two_places, first: 4 }))
+  expect broken_rule(under_way(), after) == "only successes widen a wave"
+}
+
+test "a halt can't be lifted" {
+  var halted = under_way()
+  halted.halt(release, "ann", now)
+  expect broken_rule(under_way(), halted) is none
+  expect broken_rule(halted, under_way()) == "a halt is never lifted"
+}
+
+test "a device can't be given permission after a halt" {
+  var before = under_way()
+  before.halt(release, "ann", now)
+  var after = copy before
+  after.move(key("a"), :installing, now)
+  expect broken_rule(before, after) == "only an open rollout permits"
+}
+
+test "a device that reported can't start again" {
+  var after = under_way()
+  after.move(key("b"), each(:downloading, :installing), now)
+  expect broken_rule(under_way(), after) == "a device only moves forward"
+}
+
+test "a count can't change without its device, or a device without its count" {
+  var after = under_way()
+  if each(true, false) {
+    _ = after.rollouts.update(release, rollout => rollout.free_place())
+  } else {
+    _ = after.installs.update(key("b"), install => { install.standing = :failed })
+  }
+
+  expect broken_rule(under_way(), after) == "each device counts once"
+}
+
+test "a decision can't be removed" {
+  var after = under_way()
+  after.decisions.remove(("lamp", version, 0))
+  expect broken_rule(under_way(), after) == "a decision is never changed"
+}
+
+test "a report that comes just before the timekeeper acts isn't undone" {
+  var state = under_way()
+  state.permit(key("a"), now)
+  for _ in 0..=two_places.silence { state.tick() }
+  expect state.overdue(9) == [key("a")]
+  state.report(key("a"), :succeeded, now)
+  state.expire(key("a"), now)
+  expect state.standing_of(key("a")) == some(:succeeded)
+}

@@ -1,0 +1,111 @@
+// The rules that every change to the State has to follow. Each is proved of all of the changes that
+// the server makes, and is also checked before a change is saved.
+part of state
+
+pub State is saved_state.Stored {
+  // Logs each decision, wherever it was made.
+  fn add_to_change(before: State, edit after: State, edit tx: saved_state.Tx) {
+    _ = after.decisions.all_changes(before.decisions, ((model, version, _), _, added) => {
+      if added is some(decision) {
+        tx.log_after_commit("{model} {version}: {decision.action.describe()}")
+      }
+
+      true
+    })
+  }
+
+  fn rules(before: State, after: State, edit tx: saved_state.Tx) {
+    kept_waves = tx.keeps_rule("only successes widen a wave", waves_are_earned(before, after))
+    proved require kept_waves
+
+    kept_halts = tx.keeps_rule("a halt is never lifted", halts_last(before, after))
+    proved require kept_halts
+
+    kept_permits = tx.keeps_rule("only an open rollout permits", permits_are_open(before, after))
+    proved require kept_permits
+
+    kept_devices = tx.keeps_rule("a device only moves forward", devices_advance(before, after))
+    proved require kept_devices
+
+    kept_counts = tx.keeps_rule("each device counts once", counts_match(before, after))
+    proved require kept_counts
+
+    kept_history = tx.keeps_rule("a decision is never changed", history_is_fixed(before, after))
+    proved require kept_history
+  }
+}
+
+// The policy and the image are fixed too, so the bar can't be lowered or the image swapped.
+fn waves_are_earned(before: State, after: State) -> Bool {
+  after.rollouts.all_changes(before.rollouts, (_, old_row, new_row) => match (old_row, new_row) {
+    (_, none) => false
+    (none, some(now)) => now.places == now.policy.first
+    (some(was), some(now)) => now.policy == was.policy
+      and now.image == was.image
+      and (now.places == was.places
+        or (now.places == was.places * was.policy.growth
+          and now.counts.succeeded * 100 >= (100 - was.policy.tolerance) * was.places))
+  })
+}
+
+fn halts_last(before: State, after: State) -> Bool {
+  after.rollouts.all_changes(
+    before.rollouts,
+    (_, was, now) => was?.phase != some(:halted) or now?.phase == some(:halted),
+  )
+}
+
+fn permits_are_open(before: State, after: State) -> Bool {
+  after.installs.all_changes(before.installs, ((model, version, _), was, now) => {
+    has_permission(was)
+      or not has_permission(now)
+      or before.rollouts.get((model, version))?.phase == some(:open)
+  })
+}
+
+fn has_permission(row: Install?) -> Bool {
+  row is some(install) and install.standing is not :downloading
+}
+
+// A device that had permission is never forgotten, so it can't come back to be counted again.
+fn devices_advance(before: State, after: State) -> Bool {
+  after.installs.all_changes(before.installs, ((model, version, _), was, now) => {
+    is_in_its_place = if now is some(install) { install.release == (model, version) } else { true }
+    is_in_its_place and may_follow(was?.standing, now?.standing)
+  })
+}
+
+fn may_follow(was: Standing?, now: Standing?) -> Bool {
+  match (was, now) {
+    (none, some(:downloading))
+      | (some(:downloading), none | some(:installing))
+      | (some(:installing), some(:silent | :succeeded | :failed))
+      | (some(:silent), some(:succeeded | :failed))
+      | (some(:succeeded), some(:failed)) => true
+    else => was == now
+  }
+}
+
+// Each of a rollout's counts is the number of its devices that have that standing.
+fn counts_match(before: State, after: State) -> Bool {
+  count_matches(before, after, :downloading)
+    and count_matches(before, after, :installing)
+    and count_matches(before, after, :silent)
+    and count_matches(before, after, :succeeded)
+    and count_matches(before, after, :failed)
+}
+
+fn count_matches(before: State, after: State, standing: Standing) -> Bool {
+  after.installs.totals_match(
+    before.installs,
+    key: install => install.release,
+    amount: install => if install.standing == standing { 1 } else { 0 },
+    totals: after.rollouts,
+    totals_before: before.rollouts,
+    total: rollout => rollout.counts.of(standing),
+  )
+}
+
+fn history_is_fixed(before: State, after: State) -> Bool {
+  after.decisions.all_old_rows(before.decisions, _ => false)
+}
