@@ -43,6 +43,8 @@ pub State is store.Tables
 
 pub const database = saved_state.Database<State>.new()
 
+pub fn State.new() -> State { State {} }
+
 // Returns the version of a model's newest release, which is the only one that can be open.
 pub fn State.newest(self, model: Model) -> Version? {
   (_, version) = try @rollouts.all().under(model).reversed().limit(1).keys().first()

@@ -1,0 +1,76 @@
+// Each test that calls `simulate` runs many times, with a crash, a power loss, a full disk or a
+// failed sync at each of the server's writes in turn.
+import server/scenarios { power_loss, set_disk_fault, start, wait }
+import ./scene { command, counts, firmware, history, lamp, start_rollout, v1, v2, with_server }
+
+with scenarios
+
+test "whatever fails, a release that exists has its image" {
+  with_server(() => {
+    reply = simulate(() => command("PUBLISH lamp 2.0.0 fw.bin"))
+    if command("STATUS") == "OK 0" {
+      expect reply != "OK"
+    } else {
+      expect lamp(1).ask(:check(v1)) is some(:offer(_, _))
+      expect lamp(1).ask(:block(v2, 2)) == :block(firmware()[2_048..])
+    }
+  })
+}
+
+test "whatever fails, a device that was given permission is being waited for" {
+  with_server(() => {
+    start_rollout("", admitted: 1)
+    reply = simulate(() => lamp(1).ask(:install(v2)))
+    if counts("lamp") != "open wave=1 places=20 installing=1" {
+      expect reply != :permitted and counts("lamp") == "open wave=1 places=20 downloading=1"
+    }
+  })
+}
+
+test "whatever fails, a report and the halt that it causes are saved together, and once" {
+  with_server(() => {
+    start_rollout("first=2", admitted: 2)
+    lamp(1).install()
+    reply = simulate(() => lamp(1).ask(:report(v2, :failed)))
+    halted = "halted wave=1 places=2 downloading=1 failed=1"
+    if counts("lamp") != halted {
+      expect reply != :recorded
+      expect counts("lamp") == "open wave=1 places=2 downloading=1 installing=1"
+    }
+
+    lamp(1).report(:failed)
+    power_loss()
+    start([])
+    expect counts("lamp") == halted and history("lamp 2.0.0").size == 2
+    expect lamp(2).ask(:install(v2)) == :refused(:halted)
+  })
+}
+
+test "whatever fails, an operator's halt that was confirmed holds" {
+  with_server(() => {
+    start_rollout("", admitted: 1)
+    if simulate(() => command("HALT lamp 2.0.0")) == "OK" {
+      expect lamp(1).ask(:install(v2)) == :refused(:halted)
+    }
+  })
+}
+
+test "whatever fails, silence is counted in the end" {
+  with_server(() => {
+    start_rollout("first=1 silence=2s", admitted: 1)
+    lamp(1).install()
+    simulate(() => wait(4s))
+    wait(10s)
+    expect counts("lamp") == "halted wave=1 places=1 silent=1"
+  })
+}
+
+test "a permission that can't be saved isn't given" {
+  with_server(() => {
+    start_rollout("", admitted: 1)
+    set_disk_fault(:full)
+    expect lamp(1).ask(:install(v2)) == :refused(:busy)
+    set_disk_fault(:ok)
+    lamp(1).install()
+  })
+}

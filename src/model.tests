@@ -1,0 +1,168 @@
+// Compares the State with a slow model, which is written from README.md. The model keeps no counts
+// or standings. It remembers what each device did and when, and works the rest out each time.
+import sim
+import /share/names { Image, Model, Serial, Version }
+import ./policy { Counts, Policy }
+import ./state { State }
+
+data Visit { admitted_at: Int, permitted_at: Int? = none, said: List<Text> = [] }
+
+data Release {
+  model: Model,
+  major: u16,
+  policy: Policy,
+  places: Int,
+  phase: Text = "open",
+  visits: Map<Text, Visit> = Map(),
+}
+
+fn Release.tally(self, time: Int) -> Counts {
+  var counts = Counts {}
+  for _, visit in @visits {
+    if visit.said.has("failed") {
+      counts.failed += 1
+    } else if visit.said.has("succeeded") {
+      counts.succeeded += 1
+    } else if visit.permitted_at is some(at) {
+      if time - at > @policy.silence { counts.silent += 1 } else { counts.installing += 1 }
+    } else {
+      counts.downloading += 1
+    }
+  }
+
+  counts
+}
+
+fn Release.settle(edit self, time: Int) {
+  Policy { first, growth, tolerance, download, .. } = @policy
+  @visits.retain(
+    (_, visit) => visit.permitted_at is not none or time - visit.admitted_at <= download
+  )
+  if @phase != "open" { return }
+  Counts { succeeded, failed, silent, .. } = @tally(time)
+  if (failed + silent) * 100 > tolerance * max(succeeded + failed + silent, first) {
+    @phase = "halted"
+  } else if succeeded * 100 >= (100 - tolerance) * @places {
+    @places *= growth
+  }
+}
+
+fn Release.check(edit self, serial: Str, running: u16, time: Int) -> Text {
+  if @major <= running { return "nothing_newer" }
+  if @phase != "open" { return @phase }
+  if not @visits.has(serial) and @visits.size >= @places { return "wave_full" }
+  visit = @visits.get_or_insert(serial, Visit { admitted_at: time })
+  if visit.said.is_empty() { "offer {@major}" } else { "reported" }
+}
+
+fn Release.install(edit self, serial: Str, time: Int) -> Text {
+  if @phase != "open" { return @phase }
+  edit visit = @visits.get(serial) else return "not_admitted"
+  if not visit.said.is_empty() { return "reported" }
+  if visit.permitted_at is none { visit.permitted_at = time }
+  "ok"
+}
+
+fn Release.report(edit self, serial: Str, outcome: Str) -> Text {
+  edit visit = @visits.get(serial) else return "not_permitted"
+  if visit.permitted_at is none { return "not_permitted" }
+  visit.said.push(outcome)
+  "ok"
+}
+
+type World { state: State = State.new(), releases: List<Release> = [], time: Int = 0 }
+
+const now = Moment.epoch()
+
+fn version(major: u16) -> Version { Version { major, minor: 0, patch: 0 } }
+
+fn World.publish(edit self, model: Model) {
+  policy = Policy {
+    first: 1 + Sim.below(4),
+    growth: 2 + Sim.below(2),
+    tolerance: sim.one_of([0, 25, 34, 49]),
+    download: 1 + Sim.below(3),
+    silence: 1 + Sim.below(3),
+  }
+
+  major = u16(@releases.size + 1)
+  @state.publish((model, version(major)), Image { size: 1, digest: [0; 32] }, policy, "ann", now)
+  for edit release in @releases {
+    if release.model == model and release.phase == "open" { release.phase = "superseded" }
+  }
+
+  @releases.push(Release { model, major, policy, places: policy.first })
+}
+
+// A device usually takes the next step, and sometimes any step with any of its model's releases.
+fn World.call(edit self, model: Model, serial: Serial) {
+  newest = @releases.find_last_where(it => it.model == model) else panic("each model has a release")
+  stray = Sim.below(@releases.size)
+  is_stray = Sim.below(4) == 0 and @releases[stray].model == model
+  step = match @releases[newest].visits.get(serial) {
+    _ if is_stray => Sim.below(3)
+    none => 0
+    some(visit) => if visit.permitted_at is none { 1 } else { 2 }
+  }
+
+  edit release = @releases[if is_stray and step > 0 { stray } else { newest }]
+  key = (copy model, version(release.major), copy serial)
+  match step {
+    0 => {
+      running = if is_stray { u16(Sim.below(9)) } else { 0 }
+      answer = "offer {@state.admit(model, serial, version(running)).0.major}" catch e { e.name }
+      expect answer == release.check(serial, running, @time)
+    }
+    1 => {
+      answer = {
+        @state.permit(key, now)
+        "ok"
+      } catch e {
+        e.name
+      }
+
+      expect answer == release.install(serial, @time)
+    }
+    else => {
+      is_failure = Sim.below(10) == 0
+      answer = {
+        @state.report(key, if is_failure { :failed } else { :succeeded }, now)
+        "ok"
+      } catch e {
+        e.name
+      }
+
+      expect answer == release.report(serial, if is_failure { "failed" } else { "succeeded" })
+    }
+  }
+}
+
+fn World.tick(edit self) {
+  @time += 1
+  @state.tick()
+  for key in @state.overdue(1_000) { @state.expire(key, now) }
+}
+
+test "the State agrees with the model" {
+  simulate(() => {
+    var world = World {}
+    models: [Model] = ["lamp", "lamp2"]
+    for model in models { world.publish(model) }
+    for _ in 0..200 {
+      model = sim.one_of(models)
+      match Sim.below(100) {
+        0..=1 => world.publish(model)
+        2..=7 => world.tick()
+        else => world.call(model, Serial("{Sim.below(10)}"))
+      }
+
+      for edit release in world.releases {
+        release.settle(world.time)
+        rollout = world.state.rollouts.get((release.model, version(release.major)))
+          else panic("it was published")
+        expect rollout.counts == release.tally(world.time)
+        expect rollout.phase.name == release.phase and rollout.places == release.places
+      }
+    }
+  })
+}
