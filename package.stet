@@ -4,3 +4,7 @@ limits src/main.stet
   may listen on 127.0.0.1:$--console, $--listen
   may read $--images, $BACKUP_SENT
   may edit $--data
+
+limits src/device/main.stet
+  may connect to $--server
+  may edit $2

@@ -4,6 +4,7 @@ import sha256
 import server/scenarios { close, udp_connect_to, write_bytes }
 import /share/names { Model, Serial, Version }
 import /share/wire { Outcome, Question, Reply, Request }
+import ./device/main as device
 import ./main
 
 pub const device_port: net.Port = 8091
@@ -36,6 +37,7 @@ pub fn with_server(scene: fn()) {
       "data",
     ],
     files: [("images/fw.bin", firmware()), ("images/empty.bin", ""), ("secret", "x")],
+    other_programs: _ => device.main(),
     scene,
   )
 }

@@ -1,0 +1,94 @@
+// The real device client, on a machine of its own, with the real server.
+import codec
+import sha256
+import tasks
+import server/scenarios { CommandResult, heal_network, host, partition, wait }
+import ./scene { command, counts, firmware, key_of, start_rollout, with_server }
+
+with scenarios
+
+fn run(arguments: Str, key: [u8] = key_of("lamp", "1")) -> CommandResult {
+  host("lamp").run_command(
+    "DEVICE_KEY={codec.hex(key)} --server server:8091 --model lamp --serial 1 {arguments}",
+    program: "device",
+  )
+}
+
+fn update() -> CommandResult { run("update 1.0.0 updates") }
+
+fn partial() -> Text { "updates/{codec.hex(sha256.sha256(firmware()))}.part" }
+
+fn installed() -> List<u8>? { host("lamp").read_file_bytes("updates/2.0.0.bin") }
+
+test "a device updates and reports" {
+  with_server(() => {
+    expect update() == CommandResult { exit_code: 3, stdout: "nothing_newer\n" }
+    start_rollout("first=1", admitted: 0)
+    host("lamp").write_file("updates/older.part", "left by another release")
+    expect update() == CommandResult { stdout: "install 2.0.0\n" }
+    expect installed() == firmware() and host("lamp").read_file("updates/older.part") is none
+    expect run("report 2.0.0 succeeded") == CommandResult { stdout: "recorded\n" }
+    expect counts("lamp") == "open wave=2 places=5 succeeded=1"
+  })
+}
+
+test "a download carries on from its last whole block" {
+  with_server(() => {
+    start_rollout("", admitted: 0)
+
+    // If the first block were fetched again, it would now be wrong.
+    scenarios.write_file("data/images/{codec.hex(sha256.sha256(firmware()))}", concat([
+      List.filled(1_024, u8(0)),
+      firmware()[1_024..],
+    ]))
+    host("lamp").write_file(partial(), firmware()[..each(1_024, 1_500, 2_500)])
+    expect update().exit_code == 0 and installed() == firmware()
+  })
+}
+
+test "a download that was damaged on the device is thrown away, and not installed" {
+  with_server(() => {
+    start_rollout("", admitted: 0)
+    host("lamp").write_file(partial(), List.filled(each(1_024, 5_000), u8(0)))
+    expect update().exit_code == 1 and installed() is none
+    expect counts("lamp") == "open wave=1 places=20 downloading=1"
+    expect update().exit_code == 0 and installed() == firmware()
+  })
+}
+
+test "a finished download isn't installed after a halt" {
+  with_server(() => {
+    start_rollout("", admitted: 1)
+    host("lamp").write_file(partial(), firmware())
+    expect command("HALT lamp 2.0.0") == "OK"
+    expect update() == CommandResult { exit_code: 3, stdout: "halted\n" } and installed() is none
+  })
+}
+
+test "a device waits out a short outage, and gives up if its key is wrong" {
+  with_server(() => {
+    start_rollout("", admitted: 0)
+    expect run("update 1.0.0 updates", key: key_of("lamp", "2")).exit_code == 1
+
+    partition([host("lamp")])
+    (result, _) = tasks.all(update, () => {
+      wait(10s)
+      heal_network()
+    })
+
+    expect result.exit_code == 0
+  })
+}
+
+test "whatever fails, a device installs the right image and counts once" {
+  with_server(() => {
+    start_rollout("", admitted: 0)
+    _ = simulate(update)
+    expect installed() is none or installed() == firmware()
+
+    // The first try may only find that a power failure has damaged the download.
+    expect update().exit_code == 0 or update().exit_code == 0
+    expect installed() == firmware() and run("report 2.0.0 succeeded").exit_code == 0
+    expect counts("lamp") == "open wave=1 places=20 succeeded=1"
+  })
+}

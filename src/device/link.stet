@@ -1,0 +1,53 @@
+// A device's end of the protocol: it asks until it gets a reply that it can trust.
+import net
+import settings
+import tasks
+import /share/names { Model, Serial }
+import /share/wire { DeviceKey, Question, Reply, Request }
+
+// A minute in all. The later waits are longer, for a slow link or a server that's overloaded.
+const waits: [Duration] = [500ms, 500ms, 1s, 1s, 1s, 2s, 2s, 4s, 8s, 8s, 16s, 16s]
+
+pub data Unreachable {}
+
+pub type Link { socket: net.Socket, model: Model, serial: Serial, key: DeviceKey, pass: u64 = 0 }
+
+pub fn Link.new(server: settings.Peer, model: Model, serial: Serial, key: DeviceKey) -> Link {
+  :ok(socket) = Udp.connect(server.host, server.port) else fail Unreachable {}
+  Link { socket, model, serial, key }
+}
+
+pub fn Link.ask(edit self, question: Question) -> Reply {
+  for wait in waits {
+    match @ask_once(question, wait) {
+      none => {}
+      some(:retry(pass)) => @pass = pass
+      some(:refused(:busy)) => _ = tasks.sleep(wait)
+      some(reply) => return reply
+    }
+  }
+
+  fail Unreachable {}
+}
+
+// Each try has a new nonce, so a permission that was held up on the way is never accepted later.
+fn Link.ask_once(self, question: Question, wait: Duration) -> Reply? {
+  nonce = Random.bytes(8).be64(0) else panic("there are 8 bytes")
+  request = wire.encode_request(
+    Request { nonce, pass: @pass, model: @model, serial: @serial, question },
+    @key,
+  )
+
+  // A send that fails is treated as a datagram that was lost.
+  _ = Udp.write(@socket, request)
+  tasks.limit_waits(wait, () => {
+    loop {
+      var datagram = List<u8>()
+      match Udp.receive(@socket, edit datagram, wire.max_reply_size) {
+        :ok(_, _) => if wire.decode_reply(datagram, request, @key) is some(reply) { return reply }
+        :refused => {}  // The server may be restarting.
+        :closed | :timed_out | :canceled | :malformed => return none
+      }
+    }
+  })
+}

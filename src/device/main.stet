@@ -1,0 +1,111 @@
+// A device's client, for one that runs Linux or as a model for one that doesn't.
+import cli
+import codec
+import io
+import settings
+import sha256
+import /share/names { Image, Model, Serial, Version }
+import /share/wire { block_size, DeviceKey, Outcome, Refusal, Reply }
+import ./link { Link, Unreachable }
+
+// Fetches a firmware update, or reports on one. The device's key is in DEVICE_KEY.
+data Options { server: settings.Peer, model: Model, serial: Serial, action: Action }
+
+Options is cli.Cli { action as "COMMAND" }
+
+type Action =
+  | update(running: Version, folder: cli.File)  // fetch a newer image, and get permission for it
+  | report(version: Version, outcome: Outcome)  // say whether it succeeded or failed
+
+table Problem | message: Literal {
+  bad_image   | "the download doesn't match its digest, so it will start again next time"
+  bad_reply   | "the server's reply doesn't fit the question"
+}
+
+// The exit code is 0 if it's done, 1 for a failure, 2 for a bad setting, and 3 if the server said
+// no.
+fn main() -> u8 {
+  options = cli.read<Options>("device") catch e { return cli.report(e) }
+  key = read_key() else return io.report(2, "device: DEVICE_KEY has to be 64 hex digits")
+  run(options, key) catch e {
+    return match e {
+      Refusal(refusal) => {
+        Console.print(refusal.name)
+        3
+      }
+      Unreachable(_) => io.report(1, "device: the server is down or busy, or the key is wrong")
+      Problem(problem) => io.report(1, "device: {problem.message}")
+      io.Error(failure) => io.report(1, "device: {failure}")
+    }
+  }
+
+  0
+}
+
+fn read_key() -> DeviceKey? {
+  wire.key_of(try codec.from_hex((try settings.secret("DEVICE_KEY")).expose()))
+}
+
+fn run(options: Options, key: DeviceKey) {
+  var link = Link(options.server, options.model, options.serial, key)
+  match options.action {
+    :update(running, folder) => Console.print("install {update(edit link, running, folder.path())}")
+    :report(version, outcome) => {
+      reply = link.ask(:report(version, outcome))
+      if reply is not :recorded { fail_with(reply) }
+      Console.print("recorded")
+    }
+  }
+}
+
+// Returns the new version, whose image is then VERSION.bin in the folder.
+fn update(edit link: Link, running: Version, folder: Path) -> Version {
+  // An image is only handed over if it matched its digest and the server's last word was yes.
+  claim before io.rename(from, _, _) {
+    has_digest(path: from) returned true and last Link.ask returned :permitted
+  }
+
+  offer = link.ask(:check(running))
+  :offer(version, image) = offer else fail_with(offer)
+
+  io.make_folders(folder)
+  name = "{codec.hex(image.digest)}.part"
+  for other in io.list_names(folder) {
+    if other.ends_with(".part") and other != name { io.remove("{folder}/{other}") }
+  }
+
+  partial: Path = "{folder}/{name}"
+  download(edit link, version, image, partial)
+  if not has_digest(partial, image) {
+    io.remove(partial)
+    fail Problem.bad_image
+  }
+
+  permission = link.ask(:install(version))
+  if permission is not :permitted { fail_with(permission) }
+  io.rename(partial, "{folder}/{version.text()}.bin")
+  version
+}
+
+// Carries on from the last whole block that an earlier run wrote.
+fn download(edit link: Link, version: Version, image: Image, path: Path) {
+  file = io.open_to_write(path)
+  for index in file.size() / block_size..image.size.ceil_div(block_size) {
+    reply = link.ask(:block(version, u32(index)))
+    :block(bytes) = reply else fail_with(reply)
+    file.write_at(index * block_size, bytes)
+  }
+
+  file.sync()
+}
+
+fn has_digest(path: Path, image: Image) -> Bool {
+  var hash = sha256.Sha256.new()
+  io.open(path).read_with(chunk => hash.add(chunk))
+  hash.digest() == image.digest
+}
+
+fn fail_with(reply: Reply) -> never {
+  if reply is :refused(refusal) { fail refusal }
+  fail Problem.bad_reply
+}
