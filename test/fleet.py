@@ -1,0 +1,174 @@
+#!/usr/bin/env python3
+"""Runs the built server on real sockets, with a fleet that's written from PROTOCOL.md alone.
+
+The test runner sets PROGRAM, BIN and PORT. Set DEVICES to try a larger fleet.
+"""
+import collections, filecmp, hashlib, hmac, os, random, socket, struct, subprocess, time
+
+DEVICES = int(os.environ.get("DEVICES", 5000))
+PORT = int(os.environ["PORT"])
+FLEET_KEY, TOKEN = os.urandom(16).hex(), os.urandom(16).hex()
+CHECK, BLOCK, INSTALL, SUCCEEDED, FAILED = range(1, 6)
+OFFER, PERMITTED, RECORDED, RETRY = b"\1", b"\3", b"\4", b"\6"
+WAVE_FULL, HALTED = b"\5\2", b"\5\3"
+V1, V2 = struct.pack(">3H", 1, 0, 0), struct.pack(">3H", 2, 0, 0)
+IMAGE = os.urandom(1500)
+
+
+def start_server():
+    server = subprocess.Popen(
+        [os.environ["PROGRAM"], "--listen", f"127.0.0.1:{PORT}", "--console", str(PORT),
+         "--images", "images", "--data", "data"],
+        env={**os.environ, "FLEET_KEY": FLEET_KEY, "OPERATORS": f"ann:{TOKEN}"},
+        stdout=subprocess.PIPE)
+    assert server.stdout.readline().startswith(b"ready")
+    return server
+
+
+def command(line):
+    with socket.create_connection(("127.0.0.1", PORT), timeout=60) as console:
+        console.sendall(f"AUTH {TOKEN}\n{line}\n".encode())
+        console.shutdown(socket.SHUT_WR)
+        return console.makefile().read().splitlines()[1:]
+
+
+def status(model):
+    _, _, phase, *figures = command(f"STATUS {model}")[-1].split()
+    return phase, {name: int(value) for name, value in (f.split("=") for f in figures)}
+
+
+def sign(key, message):
+    return hmac.digest(key, message, "sha256")
+
+
+def device(outcome):
+    """Yields one device's requests, and is sent each reply. With no outcome, it's bricked."""
+    while (offer := (yield CHECK, V1)) == WAVE_FULL:
+        pass
+    if offer == HALTED:
+        return
+    assert offer == OFFER + V2 + struct.pack(">I", len(IMAGE)) + hashlib.sha256(IMAGE).digest()
+    for index in range(2):
+        block = yield BLOCK, V2 + struct.pack(">I", index)
+        assert block in (HALTED, b"\2" + IMAGE[index * 1024:][:1024]), block
+    permission = yield INSTALL, V2
+    assert permission in (HALTED, PERMITTED), permission
+    if permission == PERMITTED and outcome:
+        assert (yield outcome, V2) == RECORDED
+
+
+class Caller:
+    """A socket that plays one device after another. It ignores a tenth of the replies."""
+
+    def __init__(self):
+        self.socket = socket.socket(socket.AF_INET, socket.SOCK_DGRAM)
+        self.socket.connect(("127.0.0.1", PORT))
+        self.socket.settimeout(2)
+        self.address_pass, self.steps = bytes(8), None
+
+    def begin(self, model, serial, outcome):
+        identity = f"device {{{len(model)}:{model}}} {{{len(serial)}:{serial}}}"
+        self.key = sign(FLEET_KEY.encode(), identity.encode())
+        self.names = b"".join(bytes([len(name)]) + name.encode() for name in (model, serial))
+        self.steps = device(outcome)
+        self.question = next(self.steps)
+
+    def send(self):
+        kind, rest = self.question
+        body = b"FQ" + os.urandom(8) + self.address_pass + self.names + bytes([kind]) + rest
+        self.request = body + sign(self.key, body)
+        self.socket.send(self.request)
+
+    def receive(self):
+        while True:
+            try:
+                datagram = self.socket.recv(2000)
+            except socket.timeout:
+                return
+            if datagram[-32:] == sign(self.key, datagram[:-32] + self.request):
+                break
+        reply = datagram[2:-32]
+        if reply[:1] == RETRY:
+            self.address_pass = reply[1:]
+        elif random.random() >= 0.1:
+            try:
+                self.question = self.steps.send(reply)
+            except StopIteration:
+                self.steps = None
+
+
+def run_fleet(devices):
+    waiting, callers = collections.deque(devices), [Caller() for _ in range(100)]
+    deadline = time.monotonic() + 60 + len(waiting) / 200
+    while waiting or any(caller.steps for caller in callers):
+        assert time.monotonic() < deadline, "the rollout is stuck"
+        for caller in callers:
+            if waiting and not caller.steps:
+                caller.begin(*waiting.popleft())
+        busy = [caller for caller in callers if caller.steps]
+        for caller in busy:
+            caller.send()
+        for caller in busy:
+            caller.receive()
+
+
+def check_three_models():
+    with open("images/small.bin", "wb") as file:
+        file.write(IMAGE)
+    for model, options in [("lamp", ""), ("plug", ""), ("lock", "silence=1s")]:
+        assert command(f"PUBLISH {model} 2.0.0 small.bin {options}") == ["OK"]
+
+    run_fleet((model, str(serial), outcome) for serial in range(200)
+              for model, outcome in [("plug", FAILED), ("lock", None)])
+    started = time.monotonic()
+    run_fleet(("lamp", str(serial), SUCCEEDED) for serial in range(DEVICES))
+    print(f"{DEVICES} devices updated in {time.monotonic() - started:.1f} s")
+
+    phase, lamps = status("lamp")
+    assert (phase, lamps["succeeded"], lamps["installing"]) == ("open", DEVICES, 0), lamps
+    for model, standing in [("plug", "failed"), ("lock", "silent")]:
+        phase, counts = status(model)
+        assert phase == "halted" and counts["places"] == 20 and 3 <= counts[standing] <= 20, counts
+
+
+def check_largest_image():
+    with open("images/large.bin", "wb") as file:
+        for _ in range(256):
+            file.write(os.urandom(1 << 20))
+    assert command("PUBLISH hub 2.0.0 large.bin") == ["OK"]
+
+    def update():
+        return subprocess.Popen(
+            [f"{os.environ['BIN']}/device", "--server", f"127.0.0.1:{PORT}", "--model", "hub",
+             "--serial", "1", "update", "1.0.0", "updates"],
+            env={"DEVICE_KEY": command("KEY hub 1")[0].split()[1]}, stdout=subprocess.PIPE)
+
+    started, interrupted = time.monotonic(), update()
+    time.sleep(1)
+    interrupted.kill()
+    interrupted.wait()
+    assert update().communicate()[0] == b"install 2.0.0\n"
+    print(f"256 MiB downloaded in {time.monotonic() - started:.1f} s")
+    assert filecmp.cmp("images/large.bin", "updates/2.0.0.bin", shallow=False)
+
+    with open("images/large.bin", "ab") as file:
+        file.write(b"x")
+    assert command("PUBLISH hub 3.0.0 large.bin")[0].startswith("ERR size ")
+
+
+os.mkdir("images")
+server = start_server()
+try:
+    check_three_models()
+    check_largest_image()
+
+    history, lamps = command("HISTORY plug 2.0.0"), status("lamp")
+    server.kill()
+    server.wait()
+    server = start_server()
+    assert (history, lamps) == (command("HISTORY plug 2.0.0"), status("lamp"))
+
+    server.terminate()
+    assert server.wait(10) == 0
+finally:
+    server.kill()
