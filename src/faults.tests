@@ -1,6 +1,8 @@
 // Each test that calls `simulate` runs many times, with a crash, a power loss, a full disk or a
 // failed sync at each of the server's writes in turn.
+import tasks
 import server/scenarios { power_loss, set_disk_fault, start, wait }
+import /share/wire { Question }
 import ./scene { command, counts, firmware, history, lamp, start_rollout, v1, v2, with_server }
 
 with scenarios
@@ -43,6 +45,20 @@ test "whatever fails, a report and the halt that it causes are saved together, a
     start([])
     expect counts("lamp") == halted and history("lamp 2.0.0").size == 2
     expect lamp(2).ask(:install(v2)) == :refused(:halted)
+  })
+}
+
+// The second copy changes nothing, so it could be answered before the first is on disk.
+test "whatever fails, a request that arrives twice at once isn't confirmed before it's saved" {
+  with_server(() => {
+    start_rollout("", admitted: 1)
+    is_report = each(true, false)
+    if is_report { lamp(1).install() }
+    question: Question = if is_report { :report(v2, :failed) } else { :install(v2) }
+    replies = simulate(() => tasks.map_index(2, i => lamp(1).ask(question, "{i}")))
+    if replies.any(reply => reply is some(:permitted | :recorded)) {
+      expect counts("lamp").ends_with(if is_report { " failed=1" } else { " installing=1" })
+    }
   })
 }
 
