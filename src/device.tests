@@ -92,3 +92,12 @@ test "whatever fails, a device installs the right image and counts once" {
     expect counts("lamp") == "open wave=1 places=20 succeeded=1"
   })
 }
+
+test "an image isn't lost to a power failure because an earlier run's sync failed" {
+  with_server(() => {
+    start_rollout("", admitted: 0)
+    faults = "error(Disk.sync_yielding, 4, failed(other)), late_power_loss(after_failed_sync, 1)"
+    expect simulate(replay: faults, update).exit_code == 1
+    expect update().exit_code == 0 and installed() == firmware()
+  })
+}

@@ -76,14 +76,20 @@ fn update(edit link: Link, running: Version, folder: Path) -> Version {
 
   partial: Path = "{folder}/{name}"
   download(edit link, version, image, partial)
-  if not has_digest(partial, image) {
+
+  // If a sync failed in an earlier run, the download can read back right and yet not be on the
+  // disk. So it's a new copy that is synced, checked and handed over.
+  whole: Path = "{folder}/whole.part"
+  io.copy_file(partial, whole)
+  if not has_digest(whole, image) {
     io.remove(partial)
     fail Problem.bad_image
   }
 
   permission = link.ask(:install(version))
   if permission is not :permitted { fail_with(permission) }
-  io.rename(partial, "{folder}/{version.text()}.bin")
+  io.remove(partial)
+  io.rename(whole, "{folder}/{version.text()}.bin")
   version
 }
 
@@ -95,8 +101,6 @@ fn download(edit link: Link, version: Version, image: Image, path: Path) {
     :block(bytes) = reply else fail_with(reply)
     file.write_at(index * block_size, bytes)
   }
-
-  file.sync()
 }
 
 fn has_digest(path: Path, image: Image) -> Bool {
