@@ -25,3 +25,16 @@ SPEC.md is silent on these. Each has the answer that the program gives today.
 5. A device installs exactly the image that was published, or nothing.
 6. Whatever the server has confirmed survives a crash, along with the counts behind each decision.
 7. Nobody without a device's key can speak for it or to it.
+
+## Other rules
+- Deadlines only count the time in which the server was running and could save, so they may come
+  late but never early. A network outage that the server can't see does count as silence.
+- A permission that was saved just before a halt may arrive just after it. The halt's counts
+  include that device.
+- Reports and silences are still counted after a rollout is halted or superseded, but decide nothing.
+- A failure that's reported after a success moves that device's count. It can halt the rollout, but
+  it doesn't take back a widening.
+- A device that has reported on a release, either way, is never offered it again.
+- Calling with the new version doesn't count as a report.
+- A device that lost its place competes for one like any other, and keeps the blocks that it has.
+- A rollout's image and options can't be changed once it's published.
