@@ -4,6 +4,7 @@ limits src/main.stet
   may listen on 127.0.0.1:$--console, $--listen
   may read $--images, $BACKUP_SENT
   may edit $--data
+  nobody may use saved_state.Tx.skip_proof
 
 limits src/device/main.stet
   may connect to $--server

@@ -43,6 +43,18 @@ test "after a halt, a finished download gets no permission, and nor does a devic
   })
 }
 
+test "a halted model's devices can't install the release before, though they had begun it" {
+  with_server(() => {
+    start_rollout("", admitted: 2)
+    lamp(2).install()
+    expect command("PUBLISH lamp 2.0.1 fw.bin") == "OK"
+    expect command("HALT lamp 2.0.1") == "OK"
+    for number in 1..=2 {
+      expect lamp(number).ask(:install(v2)) == :refused(:superseded)
+    }
+  })
+}
+
 test "a newer release is the way out of a halt, even for a device that failed" {
   with_server(() => {
     start_rollout("first=1", admitted: 0)

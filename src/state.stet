@@ -47,6 +47,11 @@ pub fn State.new() -> State { State {} }
 
 // Returns the version of a model's newest release, which is the only one that can be open.
 pub fn State.newest(self, model: Model) -> Version? {
+  claim if result is some(newest) { @rollouts.row((model, newest)) is not none }
+  claim every version: Version {
+    if @rollouts.row((model, version)) is not none { result is some(newest) and version <= newest }
+  }
+
   (_, version) = try @rollouts.all().under(model).reversed().limit(1).keys().first()
   version
 }
@@ -177,6 +182,9 @@ pub fn State.permit(edit self, key: InstallKey, now: Moment) fails Refusal {
   spec was = (old @installs).row(key)?.standing
 
   claim succeeds == (is_open and was is some(:downloading | :installing | :silent))
+
+  // A halted model is refused every release, even for a device that had permission before.
+  claim if (old self).only_newest_is_open() and (old self).is_halted(key.0) { fails }
 
   // The harm: no device installs without being counted, so none can be bricked unnoticed.
   claim if succeeds { @installs.row(key)?.standing is some(:installing | :silent) }

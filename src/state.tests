@@ -41,6 +41,25 @@ test "a halt can't be lifted" {
   expect broken_rule(halted, under_way()) == "a halt is never lifted"
 }
 
+test "a superseded release can't open again" {
+  var before = under_way()
+  before.publish(("lamp", Version { ..version, major: 3 }), image, two_places, "ann", now)
+  expect broken_rule(under_way(), before) is none
+
+  var after = copy before
+  after.rollouts.put(release, under_way().rollouts.get(release) else panic("it was published"))
+  expect broken_rule(before, after) == "a superseded release stays so"
+}
+
+test "a release can't be slipped in beside an open one, or behind a halted one" {
+  var before = under_way()
+  major: u16 = each(1, 3)
+  if major == 1 { before.halt(release, "ann", now) }
+  var after = copy before
+  after.rollouts.insert(("lamp", Version { ..version, major }), Rollout(image, two_places))
+  expect broken_rule(before, after) == "a new release replaces the last"
+}
+
 test "a device can't be given permission after a halt" {
   var before = under_way()
   before.halt(release, "ann", now)

@@ -21,6 +21,12 @@ pub State is saved_state.Stored {
     kept_halts = tx.keeps_rule("a halt is never lifted", halts_last(before, after))
     proved require kept_halts
 
+    kept_ends = tx.keeps_rule("a superseded release stays so", supersessions_last(before, after))
+    proved require kept_ends
+
+    kept_order = tx.keeps_rule("a new release replaces the last", releases_replace(before, after))
+    proved require kept_order
+
     kept_permits = tx.keeps_rule("only an open rollout permits", permits_are_open(before, after))
     proved require kept_permits
 
@@ -32,6 +38,41 @@ pub State is saved_state.Stored {
 
     kept_history = tx.keeps_rule("a decision is never changed", history_is_fixed(before, after))
     proved require kept_history
+
+    // These are about rows that the change needn't touch, so they're proved and never run.
+    if not tx.skips_proof {
+      proved require if before.only_newest_is_open() { after.only_newest_is_open() }
+      proved require if before.only_newest_is_open() { halted_models_get_nothing(before, after) }
+    }
+  }
+}
+
+// A release isn't open if its model has a newer one.
+pub spec fn State.only_newest_is_open(self) -> Bool {
+  every model: Model, older: Version, newer: Version {
+    if older < newer and @rollouts.row((model, newer)) is not none {
+      @rollouts.row((model, older))?.phase != some(:open)
+    }
+  }
+}
+
+pub proof fn a_new_state_has_only_newest_open() { claim State.new().only_newest_is_open() }
+
+// A model is halted from when one of its releases is, until a newer one is published.
+pub spec fn State.is_halted(self, model: Model) -> Bool {
+  any halted: Version {
+    @rollouts.row((model, halted))?.phase == some(:halted) and every later: Version {
+      if later > halted { @rollouts.row((model, later)) is none }
+    }
+  }
+}
+
+// The harm: a device of a halted model takes a place or gains permission, in any release at all.
+spec fn halted_models_get_nothing(before: State, after: State) -> Bool {
+  every key: InstallKey {
+    if before.is_halted(key.0) and not has_permission(before.installs.row(key)) {
+      after.installs.row(key) is none or after.installs.row(key) == before.installs.row(key)
+    }
   }
 }
 
@@ -53,6 +94,22 @@ fn halts_last(before: State, after: State) -> Bool {
     before.rollouts,
     (_, was, now) => was?.phase != some(:halted) or now?.phase == some(:halted),
   )
+}
+
+fn supersessions_last(before: State, after: State) -> Bool {
+  after.rollouts.all_changes(
+    before.rollouts,
+    (_, was, now) => was?.phase != some(:superseded) or now?.phase == some(:superseded),
+  )
+}
+
+// A new release is its model's newest, and ends the one that was.
+fn releases_replace(before: State, after: State) -> Bool {
+  after.rollouts.all_changes(before.rollouts, ((model, version), was, _) => {
+    if was is not none { return true }
+    previous = before.newest(model) else return true
+    previous < version and after.rollouts.get((model, previous))?.phase != some(:open)
+  })
 }
 
 fn permits_are_open(before: State, after: State) -> Bool {
