@@ -5,6 +5,7 @@ limits src/main.stet
   may read $--images, $BACKUP_SENT
   may edit $--data
   nobody may use saved_state.Tx.skip_proof
+  only src/timekeeper may use src/state.State.tick
 
 limits src/device/main.stet
   may connect to $--server

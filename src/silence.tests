@@ -31,6 +31,20 @@ test "calling again without reporting doesn't put off the deadline" {
   })
 }
 
+test "calling again without asking to install doesn't hold a place for longer" {
+  with_server(() => {
+    start_rollout("download=10s", admitted: 1)
+    for _ in 0..3 {
+      expect lamp(1).ask(:check(v1)) is some(:offer(_, _))
+      expect lamp(1).ask(:block(v2, 0)) is some(:block(_))
+      wait(3s)
+    }
+
+    wait(2s)
+    expect counts("lamp") == "open wave=1 places=20"
+  })
+}
+
 test "a late report takes the place of the silence" {
   with_server(() => {
     start_rollout("silence=5s", admitted: 1)

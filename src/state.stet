@@ -18,7 +18,7 @@ pub type InstallKey = (Model, Version, Serial)
 pub data Install {
   release: RolloutKey,
   standing: Standing,
-  deadline: Int?,  // By the State's clock. It has one while it's downloading or installing.
+  deadline: Int?,  // By the State's clock. `State.has_every_deadline` says when it has one.
 }
 
 pub data InstallIndexes { deadline: store.Index<Int> }
@@ -216,24 +216,46 @@ pub fn State.report(edit self, key: InstallKey, outcome: Outcome, now: Moment) f
 // ## What time does
 
 pub fn State.has_deadlines(self) -> Bool {
+  // The clock runs whenever a device is being waited for.
+  claim every key: InstallKey {
+    if @installs.row(key)?.deadline is not none { result }
+  }
+
   not @installs.all_by(it => it.deadline).limit(1).keys().is_empty()
 }
 
-pub fn State.tick(edit self) { @clock += 1 }
+pub fn State.tick(edit self) {
+  claim @clock == old @clock + 1
+
+  @clock += 1
+}
 
 // A deadline has to be passed and not just reached, since its first tick may have come at once.
+pub spec fn State.is_overdue(self, key: InstallKey) -> Bool {
+  @installs.row(key)?.deadline is some(deadline) and deadline < @clock
+}
+
 pub fn State.overdue(self, limit: Size) -> List<InstallKey> {
+  claim every key in result { @is_overdue(key) }
+
+  // No overdue device is overlooked.
+  claim if result.is_empty() and limit > 0 {
+    every key: InstallKey { not @is_overdue(key) }
+  }
+
   @installs.all_by(it => it.deadline).before(@clock).limit(limit).keys()
 }
 
 // An overdue device that never asked to install loses its place, and one that did counts as silent.
 pub fn State.expire(edit self, key: InstallKey, now: Moment) {
   spec was = (old @installs).row(key)
-  spec is_overdue = was?.deadline is some(deadline) and deadline < old @clock
+  spec is_overdue = (old self).is_overdue(key)
 
   claim if is_overdue and was?.standing == some(:installing) {
     @installs.row(key)?.standing == some(:silent)
   }
+
+  claim if is_overdue and was?.standing == some(:downloading) { @installs.row(key) is none }
 
   // No device is given up on early.
   claim if not is_overdue { @installs.row(key) == was }

@@ -85,6 +85,30 @@ test "a count can't change without its device, or a device without its count" {
   expect broken_rule(under_way(), after) == "each device counts once"
 }
 
+test "a deadline can't be moved or dropped" {
+  var after = under_way()
+  deadline: Int? = each(none, some(two_places.download - 1), some(two_places.download + 1))
+  _ = after.installs.update(key("a"), install => { install.deadline = deadline })
+  expect broken_rule(under_way(), after) == "a deadline is set once"
+}
+
+test "a device can't be counted as silent until its deadline has passed" {
+  var before = under_way()
+  before.permit(key("a"), now)
+  is_overdue = each(false, true)
+  before.clock = two_places.silence + if is_overdue { 1 } else { 0 }
+  var after = copy before
+  after.move(key("a"), :silent, now)
+  expect broken_rule(before, after)
+    == if is_overdue { none } else { "no device is given up on early" }
+}
+
+test "the clock can't jump or go back" {
+  var after = under_way()
+  after.clock += each(-1, 2)
+  expect broken_rule(under_way(), after) == "the clock only ticks"
+}
+
 test "a decision can't be removed" {
   var after = under_way()
   after.decisions.remove(("lamp", version, 0))

@@ -36,6 +36,15 @@ pub State is saved_state.Stored {
     kept_counts = tx.keeps_rule("each device counts once", counts_match(before, after))
     proved require kept_counts
 
+    kept_deadlines = tx.keeps_rule("a deadline is set once", deadlines_are_fixed(before, after))
+    proved require kept_deadlines
+
+    kept_patience = tx.keeps_rule("no device is given up on early", deadlines_bind(before, after))
+    proved require kept_patience
+
+    kept_clock = tx.keeps_rule("the clock only ticks", 0 <= after.clock - before.clock <= 1)
+    proved require kept_clock
+
     kept_history = tx.keeps_rule("a decision is never changed", history_is_fixed(before, after))
     proved require kept_history
 
@@ -43,6 +52,7 @@ pub State is saved_state.Stored {
     if not tx.skips_proof {
       proved require if before.only_newest_is_open() { after.only_newest_is_open() }
       proved require if before.only_newest_is_open() { halted_models_get_nothing(before, after) }
+      proved require if before.has_every_deadline() { after.has_every_deadline() }
     }
   }
 }
@@ -75,6 +85,22 @@ spec fn halted_models_get_nothing(before: State, after: State) -> Bool {
     }
   }
 }
+
+// A device has a deadline just while it's downloading or installing, and it's never further off
+// than its release allows for that. So no device can be waited for indefinitely.
+pub spec fn State.has_every_deadline(self) -> Bool {
+  every key: InstallKey {
+    if @installs.row(key) is some(install) {
+      @rollouts.row((key.0, key.1)) is some(rollout) and match install.standing {
+        :downloading => install.deadline is some(due) and due <= @clock + rollout.policy.download
+        :installing => install.deadline is some(due) and due <= @clock + rollout.policy.silence
+        :silent | :succeeded | :failed => install.deadline is none
+      }
+    }
+  }
+}
+
+pub proof fn a_new_state_has_every_deadline() { claim State.new().has_every_deadline() }
 
 // The policy and the image are fixed too, so the bar can't be lowered or the image swapped.
 fn waves_are_earned(before: State, after: State) -> Bool {
@@ -161,6 +187,28 @@ fn count_matches(before: State, after: State, standing: Standing) -> Bool {
     totals_before: before.rollouts,
     total: rollout => rollout.counts.of(standing),
   )
+}
+
+// A device gets its release's whole window when it starts a step, and asking again doesn't move it.
+fn deadlines_are_fixed(before: State, after: State) -> Bool {
+  after.installs.all_changes(before.installs, ((model, version, _), was, now) => {
+    install = now else return true
+    if was?.standing == some(install.standing) { return install.deadline == was?.deadline }
+    policy = after.rollouts.get((model, version))?.policy else return false
+    match install.standing {
+      :downloading => install.deadline == some(after.clock + policy.download)
+      :installing => install.deadline == some(after.clock + policy.silence)
+      :silent | :succeeded | :failed => install.deadline is none
+    }
+  })
+}
+
+// A device only loses its place, or counts as silent, once its deadline has passed.
+fn deadlines_bind(before: State, after: State) -> Bool {
+  after.installs.all_changes(before.installs, (_, was, now) => {
+    is_given_up = now is none or (now?.standing == some(:silent) and was?.standing != some(:silent))
+    not is_given_up or (was?.deadline is some(deadline) and deadline < before.clock)
+  })
 }
 
 fn history_is_fixed(before: State, after: State) -> Bool {

@@ -5,7 +5,7 @@
 // would count as silent, and a halt can't be undone.
 import tasks
 import server/rules
-import ./state { database }
+import ./state { database, State }
 
 // Changes that are made together share their waits for the disk.
 const batch_size = 1_000
@@ -22,6 +22,11 @@ pub fn run() {
 }
 
 fn tick() {
+  // It carries on until nobody is overdue, however many batches that takes.
+  claim if succeeds {
+    last State.overdue(limit: batch_size) returned left and left.is_empty()
+  }
+
   database.change(rules.no_caller(), (state, tx) => {
     tx.allow_when_full()  // A full disk mustn't put off a halt.
     state.tick()
