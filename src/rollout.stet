@@ -79,6 +79,7 @@ pub fn Rollout.recount(edit self, from: Standing, to: Standing) -> Verdict? {
   claim (result == some(:widened))
     == (was_open and has_proved_itself(@policy, @counts, old @places))
   claim @places == if result == some(:widened) { old @places * @policy.growth } else { old @places }
+  claim @wave == if result == some(:widened) { old @wave + 1 } else { old @wave }
 
   // The harm: a wave never widens if devices that are still out could yet prove it bad, or if most
   // of it hasn't succeeded.

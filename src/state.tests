@@ -115,6 +115,41 @@ test "a decision can't be removed" {
   expect broken_rule(under_way(), after) == "a decision is never changed"
 }
 
+test "a rollout can't be halted or widened off the record" {
+  var before = under_way()
+  before.permit(key("a"), now)
+  var after = copy before
+  after.report(key("a"), each(:failed, :succeeded), now)
+  expect broken_rule(before, after) is none
+
+  after.decisions.remove(("lamp", version, 1))
+  expect broken_rule(before, after) == "each decision is recorded"
+}
+
+test "a halt can't be recorded with another time, reason, wave or count" {
+  var after = under_way()
+  after.halt(release, "ann", now)
+  _ = after.decisions.update(("lamp", version, 1), decision => {
+    decision = each(
+      Decision { ..decision, at: now + 1s },
+      Decision { ..decision, action: each(:halted, :widened, :superseded(version)) },
+      Decision { ..decision, wave: 2 },
+      Decision { ..decision, places: 4 },
+      Decision { ..decision, counts: Counts { downloading: 2 } },
+    )
+  })
+
+  expect broken_rule(under_way(), after) == "each record is true"
+}
+
+test "a decision that wasn't made can't be recorded" {
+  var after = under_way()
+  rollout = after.rollouts.get(release) else panic("it was published")
+  action: Action = each(:published("ann"), :widened, :halted_by("ann"))
+  after.record(release, action, rollout, rollout.counts, now)
+  expect broken_rule(under_way(), after) == "each record is true"
+}
+
 test "a report that comes just before the timekeeper acts isn't undone" {
   var state = under_way()
   state.permit(key("a"), now)

@@ -48,6 +48,12 @@ pub State is saved_state.Stored {
     kept_history = tx.keeps_rule("a decision is never changed", history_is_fixed(before, after))
     proved require kept_history
 
+    kept_records = tx.keeps_rule("each decision is recorded", decisions_are_recorded(before, after))
+    proved require kept_records
+
+    kept_truth = tx.keeps_rule("each record is true", records_are_true(before, after, tx.now))
+    proved require kept_truth
+
     // These are about rows that the change needn't touch, so they're proved and never run.
     if not tx.skips_proof {
       proved require if before.only_newest_is_open() { after.only_newest_is_open() }
@@ -213,4 +219,51 @@ fn deadlines_bind(before: State, after: State) -> Bool {
 
 fn history_is_fixed(before: State, after: State) -> Bool {
   after.decisions.all_old_rows(before.decisions, _ => false)
+}
+
+// Publishing, widening, halting and superseding each add one record to the end of the history.
+fn decisions_are_recorded(before: State, after: State) -> Bool {
+  after.rollouts.all_changes(before.rollouts, (key, was, now) => {
+    if was?.phase == now?.phase and was?.places == now?.places { return was?.wave == now?.wave }
+    next = (copy key.0, key.1, before.decisions.count_under(key))
+    after.decisions.has(next) and not before.decisions.has(next)
+  })
+}
+
+// A record says what this change did to its rollout, with the wave that was judged and the counts
+// that it was judged on.
+fn records_are_true(before: State, after: State, time: Moment) -> Bool {
+  after.decisions.all_changes(before.decisions, ((model, version, number), _, added) => {
+    decision = added else return false
+    now = after.rollouts.get((model, version)) else return false
+    was = before.rollouts.get((model, version))
+    number == before.decisions.count_under((model, version))
+      and decision.at == time
+      and decision.counts == now.counts
+      and decision.wave == (was?.wave else now.wave)
+      and decision.places == (was?.places else now.places)
+      and describes(decision.action, was, now)
+      and if decision.action is :superseded(by) {
+        not before.rollouts.has((model, by)) and after.rollouts.has((model, by))
+      } else {
+        true
+      }
+  })
+}
+
+fn describes(action: Action, old_row: Rollout?, now: Rollout) -> Bool {
+  was = old_row else return action is :published(_) and now.phase is :open and now.wave == 1
+  if was.phase is not :open { return false }
+  is_same_wave = now.wave == was.wave and now.places == was.places
+  Counts { succeeded, failed, silent, .. } = now.counts
+  match action {
+    :published(_) => false
+    :widened => now.phase is :open and now.wave == was.wave + 1 and now.places > was.places
+    :halted => now.phase is :halted
+      and is_same_wave
+      and (failed + silent) * 100
+        > now.policy.tolerance * max(succeeded + failed + silent, now.policy.first)
+    :halted_by(_) => now.phase is :halted and is_same_wave and now.counts == was.counts
+    :superseded(_) => now.phase is :superseded and is_same_wave and now.counts == was.counts
+  }
 }
