@@ -1,7 +1,7 @@
 // Devices that stop calling.
 import server/scenarios { kill, move_clock, set_disk_fault, start, wait }
 import /share/wire { Outcome }
-import ./scene { counts, history, lamp, start_rollout, v1, v2, with_server }
+import ./scene { command, counts, Device, history, lamp, start_rollout, v1, v2, with_server }
 
 with scenarios
 
@@ -15,6 +15,19 @@ test "devices that stay silent after installing halt the release" {
     expect counts("lamp") == "halted wave=1 places=10 downloading=1 silent=2"
     expect history("lamp 2.0.0")[1].contains("failed=0 silent=2 ")
     expect lamp(3).ask(:install(v2)) == :refused(:halted)
+  })
+}
+
+test "silence halts its own model, and not another with the same version and serial" {
+  with_server(() => {
+    start_rollout("first=1 silence=5s", admitted: 1)
+    expect command("PUBLISH lamp2 2.0.0 fw.bin first=1 silence=1m") == "OK"
+    other = Device { ..lamp(1), model: "lamp2" }
+    expect other.ask(:check(v1)) is some(:offer(_, _))
+    for device in [lamp(1), other] { device.install() }
+    wait(7s)
+    expect counts("lamp") == "halted wave=1 places=1 silent=1"
+    expect counts("lamp2") == "open wave=1 places=1 installing=1"
   })
 }
 

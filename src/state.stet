@@ -56,6 +56,36 @@ pub fn State.newest(self, model: Model) -> Version? {
   version
 }
 
+// Other models' rollouts, devices and histories are as they were, and so is the clock.
+pub spec fn State.differs_only_in_model(self, was: State, model: Model) -> Bool {
+  same_rollouts = every key: RolloutKey {
+    key.0 == model or @rollouts.row(key) == was.rollouts.row(key)
+  }
+
+  same_installs = every key: InstallKey {
+    key.0 == model or @installs.row(key) == was.installs.row(key)
+  }
+
+  same_decisions = every key: (Model, Version, Int) {
+    key.0 == model or @decisions.row(key) == was.decisions.row(key)
+  }
+
+  same_rollouts and same_installs and same_decisions and @clock == was.clock
+}
+
+// The same goes for this model's other devices and other releases.
+pub spec fn State.differs_only_in_install(self, was: State, key: InstallKey) -> Bool {
+  same_rollouts = every other: RolloutKey {
+    other == (key.0, key.1) or @rollouts.row(other) == was.rollouts.row(other)
+  }
+
+  same_installs = every other: InstallKey {
+    other == key or @installs.row(other) == was.installs.row(other)
+  }
+
+  same_rollouts and same_installs and @differs_only_in_model(was, key.0)
+}
+
 // Records a decision about the wave that `judged` has open, with the counts that led to it.
 fn State.record(
   edit self,
@@ -83,6 +113,8 @@ pub fn State.publish(
   operator: Str,
   now: Moment,
 ) {
+  claim @differs_only_in_model(old self, key.0)
+
   (model, version) = key
   @check_is_newer(model, version)
   if @newest(model) is some(previous) { @supersede((model, previous), version, now) }
@@ -104,6 +136,7 @@ fn State.supersede(edit self, key: RolloutKey, by: Version, now: Moment) {
 // Halting twice is harmless, so an operator who got no reply can just ask again.
 pub fn State.halt(edit self, key: RolloutKey, operator: Str, now: Moment) {
   claim if succeeds { @rollouts.row(key)?.phase == some(:halted) }
+  claim @differs_only_in_model(old self, key.0)
 
   var rollout = @rollouts.get(key) else fail Rejection.missing
   match rollout.phase {
@@ -149,6 +182,10 @@ pub fn State.admit(edit self, model: Model, serial: Serial, running: Version) ->
   // No device is offered a downgrade.
   claim if succeeds { result.0 > running }
 
+  claim if succeeds {
+    @differs_only_in_install(old self, (model, result.0, serial))
+  }
+
   (version, offered) = @release_for(model, serial, running)
   if not @installs.has((model, version, serial)) {
     var rollout = copy offered
@@ -189,6 +226,8 @@ pub fn State.permit(edit self, key: InstallKey, now: Moment) fails Refusal {
   // The harm: no device installs without being counted, so none can be bricked unnoticed.
   claim if succeeds { @installs.row(key)?.standing is some(:installing | :silent) }
 
+  claim @differs_only_in_install(old self, key)
+
   _ = @place_of(key)
   if @standing_of(key) == some(:downloading) { @move(key, :installing, now) }
 }
@@ -204,6 +243,8 @@ pub fn State.report(edit self, key: InstallKey, outcome: Outcome, now: Moment) f
     @installs.row(key)?.standing
       == some(if outcome is :failed or was == some(:failed) { :failed } else { :succeeded })
   }
+
+  claim @differs_only_in_install(old self, key)
 
   match (@standing_of(key), outcome) {
     (none | some(:downloading), _) => fail :not_permitted
@@ -259,6 +300,8 @@ pub fn State.expire(edit self, key: InstallKey, now: Moment) {
 
   // No device is given up on early.
   claim if not is_overdue { @installs.row(key) == was }
+
+  claim @differs_only_in_install(old self, key)
 
   // It may have called since it was found to be overdue.
   if not (@installs.get(key)?.deadline is some(due) and due < @clock) { return }
