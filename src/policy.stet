@@ -57,7 +57,12 @@ pub fn Counts.add(edit self, standing: Standing, change: Int) {
   }
 }
 
-pub fn Counts.total(self) -> Int { @downloading + @installing + @silent + @succeeded + @failed }
+pub fn Counts.total(self) -> Int {
+  // No standing is left out, so a limit on this is a limit on the devices.
+  claim result == Standing.all.sum(standing => @of(standing))
+
+  @downloading + @installing + @silent + @succeeded + @failed
+}
 
 // How many successes widen a wave. It's a share of the places, and not of the reports so far,
 // because a device that was bricked takes much longer to notice than one that works.

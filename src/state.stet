@@ -113,6 +113,10 @@ pub fn State.publish(
   operator: Str,
   now: Moment,
 ) {
+  spec newest = (old self).newest(key.0)
+
+  claim fails == (newest is some(version) and version >= key.1)
+  claim if succeeds { @rollouts.row(key) == some(Rollout(image, policy)) }
   claim @differs_only_in_model(old self, key.0)
 
   (model, version) = key
@@ -135,6 +139,7 @@ fn State.supersede(edit self, key: RolloutKey, by: Version, now: Moment) {
 
 // Halting twice is harmless, so an operator who got no reply can just ask again.
 pub fn State.halt(edit self, key: RolloutKey, operator: Str, now: Moment) {
+  claim succeeds == ((old @rollouts).row(key)?.phase is some(:open | :halted))
   claim if succeeds { @rollouts.row(key)?.phase == some(:halted) }
   claim @differs_only_in_model(old self, key.0)
 
@@ -177,10 +182,34 @@ pub fn State.release_for(self, model: Model, serial: Serial, running: Version) -
   (version, rollout)
 }
 
+// The release is open, and the device either has a place and hasn't reported, or can take a free
+// one.
+pub spec fn State.has_place_for(self, key: InstallKey) -> Bool {
+  rollout = @rollouts.row((key.0, key.1)) else return false
+  Counts { downloading, installing, silent, succeeded, failed } = rollout.counts
+  rollout.phase is :open and match @installs.row(key)?.standing {
+    none => downloading + installing + silent + succeeded + failed < rollout.places
+    some(standing) => standing is :downloading | :installing | :silent
+  }
+}
+
 // Gives a device a place in its model's open wave, unless it has one, and returns what to download.
 pub fn State.admit(edit self, model: Model, serial: Serial, running: Version) -> (Version, Image) {
+  claim succeeds
+    == ((old self).newest(model) is some(version)
+      and version > running
+      and (old self).has_place_for((model, version, serial)))
+
   // No device is offered a downgrade.
   claim if succeeds { result.0 > running }
+
+  // It's offered the newest release's own image, and has a place to go with it.
+  claim if succeeds {
+    (old self).newest(model) == some(result.0)
+      and @rollouts.row((model, result.0))?.image == some(result.1)
+      and @installs.row((model, result.0, serial))?.standing
+        is some(:downloading | :installing | :silent)
+  }
 
   claim if succeeds {
     @differs_only_in_install(old self, (model, result.0, serial))
@@ -203,6 +232,9 @@ pub fn State.admit(edit self, model: Model, serial: Serial, running: Version) ->
 
 // Returns the rollout, if it's open and the device has a place in it.
 pub fn State.place_of(self, key: InstallKey) -> Rollout fails Refusal {
+  claim succeeds == (@installs.row(key) is not none and @has_place_for(key))
+  claim if succeeds { @rollouts.row((key.0, key.1)) == some(result) }
+
   rollout = @rollouts.get((key.0, key.1)) else fail :not_admitted
   check_is_open(rollout)
   match @standing_of(key) {
