@@ -4,7 +4,7 @@ limits src/main.stet
   may listen on 127.0.0.1:$--console, $--listen
   may read $--images, $BACKUP_SENT
   may edit $--data
-  nobody may use saved_state.Tx.skip_proof
+  nobody may use saved_state.Tx.skip_proof, saved_state.Tx.rollback, saved_state.Tx.dry_run
   only src/timekeeper may use src/state.State.tick
 
 limits src/device/main.stet

@@ -1,11 +1,15 @@
 // Answers a device that has proved who it is. A reply is only sent once what it says is on disk.
 import server/rules
 import server/saved_state
+import /share/names { Version }
 import /share/wire { Refusal, Reply, Request }
 import ./images
-import ./state { database }
+import ./state { database, InstallKey, State }
 
 pub fn answer(request: Request, data: Path) -> Reply {
+  // A failure never passes for a yes.
+  claim result is :refused(_) or try_to_answer(request) returned result
+
   try_to_answer(request, data) catch e {
     match e {
       Refusal(refusal) => :refused(refusal)
@@ -18,9 +22,35 @@ pub fn answer(request: Request, data: Path) -> Reply {
 }
 
 fn try_to_answer(request: Request, data: Path) -> Reply {
-  // Permission is only the answer to a request for it, and only once a change has been saved.
-  claim if succeeds and result is :permitted {
-    request.question is :install(_) and saved_state.Database.change returned _
+  // Each kind of yes answers just its own question, and comes from the State's rule for this device
+  // and this version.
+  claim if succeeds {
+    match request.question {
+      :check(running) => result is :offer(version, image)
+        and State.admit(_, request.model, request.serial, running) returned (version, image)
+      :block(version, index) => result is :block(bytes)
+        and any State.place_of(_, key) returned rollout {
+          key == key_of(request, version)
+            and images.read_block(data, rollout.image, index) returned bytes
+        }
+      :install(version) =>
+        result is :permitted and State.permit(_, key_of(request, version), _) returned _
+      :report(version, outcome) =>
+        result is :recorded and State.report(_, key_of(request, version), outcome, _) returned _
+    }
+  }
+
+  // Anything but a block is only confirmed once its one change has been saved.
+  claim if succeeds and result is not :block(_) { saved_state.Database.change returned _ }
+  claim saved_state.Database.change.calls.size <= 1
+
+  // The harm: a device is counted for something that it didn't say.
+  claim before State.permit(_, key, _) {
+    request.question is :install(version) and key == key_of(request, version)
+  }
+
+  claim before State.report(_, key, outcome, _) {
+    request.question == :report(key.1, outcome) and key == key_of(request, key.1)
   }
 
   Request { model, serial, question, .. } = request
@@ -28,8 +58,12 @@ fn try_to_answer(request: Request, data: Path) -> Reply {
     :check(running) => {
       // Most checks are refused, and those needn't wait in line for a change.
       _ = database.state().release_for(model, serial, running)
-      (version, image) =
-        database.change(rules.no_caller(), (state, _) => state.admit(model, serial, running))
+      (version, image) = database.change(rules.no_caller(), (state, _) => {
+        claim if succeeds { state.installs.row((model, result.0, serial)) is not none }
+
+        state.admit(model, serial, running)
+      })
+
       :offer(version, image)
     }
     :block(version, index) => {
@@ -37,14 +71,26 @@ fn try_to_answer(request: Request, data: Path) -> Reply {
       :block(images.read_block(data, image, index))
     }
     :install(version) => {
-      database.change(
-        rules.no_caller(),
-        (state, tx) => state.permit((model, version, serial), tx.now),
-      )
+      database.change(rules.no_caller(), (state, tx) => {
+        // It's the state being saved that permits, and not a copy or an earlier one.
+        claim if succeeds {
+          (old state).rollouts.row((model, version))?.phase == some(:open)
+            and state.installs.row((model, version, serial))?.standing
+              is some(:installing | :silent)
+        }
+
+        state.permit((model, version, serial), tx.now)
+      })
+
       :permitted
     }
     :report(version, outcome) => {
       database.change(rules.no_caller(), (state, tx) => {
+        claim if succeeds {
+          state.installs.row((model, version, serial))?.standing is some(standing)
+            and (standing is :failed or (standing is :succeeded and outcome is :succeeded))
+        }
+
         tx.allow_when_full()  // A full disk mustn't put off a halt.
         state.report((model, version, serial), outcome, tx.now)
       })
@@ -52,4 +98,8 @@ fn try_to_answer(request: Request, data: Path) -> Reply {
       :recorded
     }
   }
+}
+
+spec fn key_of(request: Request, version: Version) -> InstallKey {
+  (request.model, version, request.serial)
 }
