@@ -84,6 +84,10 @@ pub fn decode_request(datagram: [u8]) -> Request? {
 }
 
 pub fn is_signed(datagram: [u8], key: DeviceKey) -> Bool {
+  // The tag covers every byte before it.
+  spec end = datagram.size - 32
+  claim result == (end >= 0 and datagram[end..] == sha256.hmac_of(key, datagram[..end]))
+
   split_tag(datagram) is some((signed, tag)) and sha256.verify(key, signed, tag)
 }
 
@@ -138,6 +142,11 @@ pub fn encode_reply(reply: Reply, request: [u8], key: DeviceKey) -> List<u8> {
 
 // Returns none unless this is the server's reply to exactly that request.
 pub fn decode_reply(datagram: [u8], request: [u8], key: DeviceKey) -> Reply? {
+  spec end = datagram.size - 32
+  claim if result is not none {
+    end >= 0 and datagram[end..] == sha256.hmac_of(key, datagram[..end] + request)
+  }
+
   (signed, tag) = try split_tag(datagram)
   if not reply_tag(signed, request, key).matches(tag) { return none }
   var input = cursor.new(try signed.strip_prefix(reply_magic))

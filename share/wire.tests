@@ -47,6 +47,22 @@ test "a datagram that's damaged or cut short anywhere is noticed" {
   }
 }
 
+test "a datagram that's rightly signed, but of an unknown kind or the wrong size, is dropped" {
+  request = encode_request(sample, key)
+  unsigned = request[..request.size - 32]
+  var unknown = copy unsigned[..30]
+  unknown[23] = each(0, 6)
+  for body in [unknown, concat([unsigned, [0]])] {
+    expect decode_request(concat([body, sha256.hmac_bytes(key, body)])) is none
+  }
+
+  for rest in [concat([[7]]), concat([[3, 0]]), concat([[5]]), concat([[5, 10]])] {
+    body = concat(["FA", rest])
+    datagram = concat([body, sha256.hmac_bytes(key, concat([body, request]))])
+    expect decode_reply(datagram, request, key) is none
+  }
+}
+
 test "a reply isn't a request, so two servers can't be set to answer each other" (reply: Reply) {
   expect decode_request(encode_reply(reply, encode_request(sample, key), key)) is none
 }

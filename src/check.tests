@@ -62,10 +62,28 @@ test "a datagram that isn't signed by its device gets no reply" {
       wire.encode_request(check_with(0), key_of("lamp", "2")),
       wire.encode_request(check_with(0), key_of("plug", "1")),
       concat(["FQ"]),
+      concat([wire.encode_request(check_with(0), key_of("lamp", "1")), List.filled(300, u8(0))]),
       List.filled(2_000, u8(0)),
     )
     expect write_bytes("stranger", datagram, 1s).bytes().is_empty()
     expect lamp(1).ask(:check(v1)) == :refused(:nothing_newer)
+  })
+}
+
+test "one device can't report or install for another, even with a good pass" {
+  with_server(() => {
+    scene.start_rollout("first=2", admitted: 2)
+    lamp(1).install()
+    some(:retry(pass)) = scene.exchange("thief", check_with(0)) else panic("there's no pass yet")
+    for forged in [
+      Request { ..check_with(pass), question: :report(v2, :failed) },
+      Request { ..check_with(pass), serial: "2", question: :install(v2) },
+    ] {
+      datagram = wire.encode_request(forged, key_of("lamp", "3"))
+      expect write_bytes("thief", datagram, 1s).bytes().is_empty()
+    }
+
+    expect counts("lamp") == "open wave=1 places=2 downloading=1 installing=1"
   })
 }
 

@@ -3,7 +3,7 @@ import keys
 import net
 import sha256
 import tasks
-import /share/wire { Reply }
+import /share/wire { Reply, Request }
 import ./answers
 import ./fleet
 
@@ -12,6 +12,8 @@ data Datagram { sender: net.Peer, bytes: List<u8> }
 // Gives each datagram a task of its own, so one that waits for the disk holds up no other. Returns
 // when it's canceled or the socket fails.
 pub fn serve(socket: net.Socket, fleet_key: keys.Key, data: Path) {
+  claim never uses answers.answer except [reply_to]
+
   pass_key = Random.bytes(32)
   tasks.workers<Datagram>(
     limits: tasks.request_limits,
@@ -35,6 +37,22 @@ fn next_datagram(socket: net.Socket) -> tasks.Next<Datagram> {
 }
 
 fn reply_to(datagram: Datagram, fleet_key: keys.Key, pass_key: [u8], data: Path) -> List<u8>? {
+  // A request is only acted on if the device that it names signed it, and knew its address's pass.
+  claim before answers.answer(request, _) {
+    is_from_device(datagram, request) and pass_for(datagram.sender) returned request.pass
+  }
+
+  // Nobody else gets a reply, and what's sent is that request's answer or else a retry.
+  claim if result is some(sent) {
+    any wire.decode_request(_) returned some(request) { is_from_device(datagram, request) }
+      and any wire.encode_reply(reply, asked, key) returned bytes {
+        bytes == sent
+          and asked == datagram.bytes
+          and wire.is_signed(asked, key) returned true
+          and (reply is :retry(_) or answers.answer returned reply)
+      }
+  }
+
   request = try wire.decode_request(datagram.bytes)
   key = fleet.device_key(fleet_key, request.model, request.serial) catch e {
     Log.line("can't check a datagram: {e}")
@@ -45,6 +63,15 @@ fn reply_to(datagram: Datagram, fleet_key: keys.Key, pass_key: [u8], data: Path)
   pass = pass_for(datagram.sender, pass_key)
   reply: Reply = if request.pass == pass { answers.answer(request, data) } else { :retry(pass) }
   wire.encode_reply(reply, datagram.bytes, key)
+}
+
+spec fn is_from_device(datagram: Datagram, request: Request) -> Bool {
+  wire.decode_request(datagram.bytes) returned some(request)
+    and any fleet.device_key(_, model, serial) returned key {
+      model == request.model
+        and serial == request.serial
+        and wire.is_signed(datagram.bytes, key) returned true
+    }
 }
 
 // Only someone who receives at an address can know its pass. Without that test, a small request
