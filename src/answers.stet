@@ -10,6 +10,9 @@ pub fn answer(request: Request, data: Path) -> Reply {
   // A failure never passes for a yes.
   claim result is :refused(_) or try_to_answer(request) returned result
 
+  // It's given no key and can't get one, so no answer can give a key away.
+  claim never uses keys
+
   try_to_answer(request, data) catch e {
     match e {
       Refusal(refusal) => :refused(refusal)

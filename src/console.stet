@@ -6,12 +6,13 @@ import server/auth_throttle
 import server/config
 import server/listener
 import server/rules
+import server/saved_state
 import ./commands { Command }
 import ./fleet
 import ./images
 import ./listings
 import ./rejection { Rejection }
-import ./state { database }
+import ./state { database, State }
 
 const max_line_size = 4_096
 
@@ -28,6 +29,16 @@ pub fn handle_connection(
   image_folder: Path,
   data: Path,
 ) {
+  // A command only runs for an operator who has signed in, and under that operator's name.
+  claim before run(_, operator, _, _, _) { sign_in returned some(operator) }
+  claim never uses saved_state.Store except [run]
+  claim never uses keys except [run]
+
+  // Anyone else is told the same thing, whatever the server holds.
+  claim before listener.Connection.send(_, reply) {
+    sign_in returned some(_) or reply == "ERR denied\n".bytes
+  }
+
   operator = sign_in(edit connection, operators) else return connection.send("ERR denied\n")
   connection.send("OK\n")
   loop {
@@ -52,6 +63,12 @@ pub fn send_goodbye(_socket: net.Conn, _reason: listener.EndReason) {}
 
 // Reads the first line, and returns the name of the operator whose token it has.
 fn sign_in(edit connection: listener.Connection, operators: config.Tokens) -> Text? {
+  claim if succeeds and result is some(name) {
+    auth_throttle.verify_token_text returned :valid(name)
+  }
+
+  claim listener.Connection.send never called
+
   connection.mark_idle()
   line = connection.read_line(max_line_size)
   ["AUTH", token] = (try line.utf8()).words().list()[..] else return none
@@ -67,6 +84,22 @@ fn run(
   image_folder: Path,
   data: Path,
 ) -> Text {
+  // A publication or a halt is only confirmed once it's saved, for the release that was named.
+  claim if succeeds and command is :publish(model, version, _, policy) {
+    any images.keep returned image {
+      State.publish(_, (model, version), image, policy, operator, _) returned _
+    } and saved_state.Database.change returned _
+  }
+
+  claim if succeeds and command is :halt(model, version) {
+    State.halt(_, (model, version), operator, _) returned _
+      and saved_state.Database.change returned _
+  }
+
+  // No other command's reply, or refusal, can depend on a key.
+  claim before fleet.device_key(_, model, serial) { command == :key(model, serial) }
+  claim never uses keys except [fleet.device_key]
+
   match command {
     :publish(model, version, file, policy) => {
       // The change checks this again. Asking now saves copying an image that would be rejected.
@@ -80,6 +113,8 @@ fn run(
     }
     :halt(model, version) => {
       database.change(rules.no_caller(), (state, tx) => {
+        claim if succeeds { state.rollouts.row((model, version))?.phase == some(:halted) }
+
         tx.allow_when_full()
         state.halt((model, version), operator, tx.now)
       })

@@ -12,7 +12,7 @@ pub const v1 = Version { major: 1, minor: 0, patch: 0 }
 pub const v2 = Version { major: 2, minor: 0, patch: 0 }
 
 pub const token = "0123456789abcdef0123456789abcdef"
-const fleet_key = "a fleet key that is only for tests"
+pub const fleet_key = "a fleet key that is only for tests"
 
 // Works out a device's key as PROTOCOL.md says, without asking the server.
 pub fn key_of(model: Str, serial: Str) -> [u8; 32] {
