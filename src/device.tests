@@ -65,6 +65,21 @@ test "a finished download isn't installed after a halt" {
   })
 }
 
+test "a halt that comes while the client checks its finished download still stops it" {
+  with_server(() => {
+    start_rollout("", admitted: 0)
+    host("lamp").write_file(partial(), firmware())
+    host("lamp").set_disk_fault(:slow(5s))
+    (result, _) = tasks.all(update, () => {
+      wait(2s)
+      expect counts("lamp") == "open wave=1 places=20 downloading=1"
+      expect command("HALT lamp 2.0.0") == "OK"
+    })
+
+    expect result == CommandResult { exit_code: 3, stdout: "halted\n" } and installed() is none
+  })
+}
+
 test "a device waits out a short outage, and gives up if its key is wrong" {
   with_server(() => {
     start_rollout("", admitted: 0)

@@ -18,6 +18,12 @@ pub fn read_new(folder: Path, name: Str) -> List<u8> fails Rejection {
 
 // The copy is on disk when this returns, so a saved release always has its image.
 pub fn keep(data: Path, contents: [u8]) -> Image {
+  claim if succeeds {
+    result.size == contents.size
+      and result.digest == sha256.sha256(contents)
+      and io.save(path_of(data, result), contents, true) returned _
+  }
+
   size = ImageSize.of(contents.size) else fail Rejection.size
   image = Image { size, digest: sha256.sha256(contents) }
   io.make_folders("{data}/images")
@@ -26,6 +32,15 @@ pub fn keep(data: Path, contents: [u8]) -> Image {
 }
 
 pub fn read_block(data: Path, image: Image, index: u32) -> List<u8> {
+  // A block is just that part of the stored copy, if nothing else changes the copy meanwhile.
+  claim never uses files except [files.read]
+  claim every stored: List<u8> {
+    if succeeds and io.holds(path_of(data, image).display(), stored) and stored.size == image.size {
+      index * 1_024 < stored.size
+        and result == stored[index * 1_024..min((index + 1) * 1_024, stored.size)]
+    }
+  }
+
   start = Int(index) * block_size
   if start >= image.size { fail Refusal.no_such_block }
   io.open(path_of(data, image)).read_exact(start, min(block_size, image.size - start))

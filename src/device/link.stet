@@ -18,6 +18,8 @@ pub fn Link.new(server: settings.Peer, model: Model, serial: Serial, key: Device
 }
 
 pub fn Link.ask(edit self, question: Question) -> Reply {
+  claim if succeeds { last Link.ask_once(_, question, _) returned some(result) }
+
   for wait in waits {
     match @ask_once(question, wait) {
       none => {}
@@ -32,6 +34,15 @@ pub fn Link.ask(edit self, question: Question) -> Reply {
 
 // Each try has a new nonce, so a permission that was held up on the way is never accepted later.
 fn Link.ask_once(self, question: Question, wait: Duration) -> Reply? {
+  // It only trusts a reply that's signed for the very request that it has just made.
+  claim if result is some(reply) {
+    any wire.encode_request(asked, _) returned request {
+      asked.question == question
+        and wire.decode_reply(_, request, @key) returned some(reply)
+        and any Random.bytes(_) returned fresh { fresh.be64(0) == some(asked.nonce) }
+    }
+  }
+
   nonce = Random.bytes(8).be64(0) else panic("there are 8 bytes")
   request = wire.encode_request(
     Request { nonce, pass: @pass, model: @model, serial: @serial, question },

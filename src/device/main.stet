@@ -4,6 +4,7 @@ import codec
 import io
 import settings
 import sha256
+import system
 import /share/names { Image, Model, Serial, Version }
 import /share/wire { block_size, DeviceKey, Outcome, Refusal, Reply }
 import ./link { Link, Unreachable }
@@ -61,9 +62,31 @@ fn run(options: Options, key: DeviceKey) {
 // Returns the new version, whose image is then VERSION.bin in the folder.
 fn update(edit link: Link, running: Version, folder: Path) -> Version {
   // An image is only handed over if it matched its digest and the server's last word was yes.
-  claim before io.rename(from, _, _) {
-    has_digest(path: from) returned true and last Link.ask returned :permitted
+  // Both have to be about the release that was offered.
+  claim before io.rename(from, to, _) {
+    any Link.ask(_, question) returned :offer(version, image) {
+      question == :check(running)
+        and has_digest(from, image) returned true
+        and last Link.ask(_, asked) returned :permitted
+        and asked == :install(version)
+        and to == image_path(folder, version)
+    }
   }
+
+  claim if succeeds {
+    any io.rename(_, to, _) returned _ { to == image_path(folder, result) }
+  }
+
+  // Nothing is written between the check and the handing over.
+  claim after has_digest returned true { download never called and io.copy_file never called }
+  claim never uses files except [
+    files.read,
+    download,
+    io.copy_file,
+    io.make_folders,
+    io.remove,
+    io.rename,
+  ]
 
   offer = link.ask(:check(running))
   :offer(version, image) = offer else fail_with(offer)
@@ -89,9 +112,11 @@ fn update(edit link: Link, running: Version, folder: Path) -> Version {
   permission = link.ask(:install(version))
   if permission is not :permitted { fail_with(permission) }
   io.remove(partial)
-  io.rename(whole, "{folder}/{version.text()}.bin")
+  io.rename(whole, image_path(folder, version))
   version
 }
+
+fn image_path(folder: Path, version: Version) -> Path { "{folder}/{version.text()}.bin" }
 
 // Carries on from the last whole block that an earlier run wrote.
 fn download(edit link: Link, version: Version, image: Image, path: Path) {
@@ -104,8 +129,26 @@ fn download(edit link: Link, version: Version, image: Image, path: Path) {
 }
 
 fn has_digest(path: Path, image: Image) -> Bool {
-  var hash = sha256.Sha256.new()
-  io.open(path).read_with(chunk => hash.add(chunk))
+  claim never uses files except [files.read]
+  claim every contents: List<u8> {
+    if succeeds and io.holds(path.display(), contents) {
+      result == (sha256.sha256_of(contents) == image.digest)
+    }
+  }
+
+  var hash = sha256.Sha256.new(), input = io.reader(path)
+  while input.fill(1) > 0 {
+    invariant input.name == path.display() and input.end == system.no_limit
+    invariant every contents: List<u8> {
+      if io.holds(path.display(), contents) {
+        input.position() <= contents.size and hash.has_input(contents[..input.position()])
+      }
+    }
+
+    hash.add(input.buffered())
+    input.skip(input.buffered().size)
+  }
+
   hash.digest() == image.digest
 }
 
