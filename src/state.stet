@@ -86,6 +86,12 @@ pub spec fn State.differs_only_in_install(self, was: State, key: InstallKey) -> 
   same_rollouts and same_installs and @differs_only_in_model(was, key.0)
 }
 
+// The rollout's history has gained its next record.
+pub spec fn State.has_recorded(self, was: State, key: RolloutKey) -> Bool {
+  next = (key.0, key.1, was.decisions.count_in(:under(key)))
+  was.decisions.row(next) is none and @decisions.row(next) is not none
+}
+
 // Records a decision about the wave that `judged` has open, with the counts that led to it.
 fn State.record(
   edit self,
@@ -119,6 +125,13 @@ pub fn State.publish(
   claim if succeeds { @rollouts.row(key) == some(Rollout(image, policy)) }
   claim @differs_only_in_model(old self, key.0)
 
+  // It's the one change that can touch two rollouts, and each has that added to its history.
+  claim if succeeds { @has_recorded(old self, key) }
+  claim if succeeds and newest is some(previous) {
+    (old @rollouts).row((key.0, previous))?.phase != some(:open)
+      or @has_recorded(old self, (key.0, previous))
+  }
+
   (model, version) = key
   @check_is_newer(model, version)
   if @newest(model) is some(previous) { @supersede((model, previous), version, now) }
@@ -130,6 +143,15 @@ pub fn State.publish(
 
 // A halted rollout stays halted, so that the operator can see how it ended.
 fn State.supersede(edit self, key: RolloutKey, by: Version, now: Moment) {
+  claim if (old @rollouts).row(key)?.phase == some(:open) { @has_recorded(old self, key) }
+  claim every other: RolloutKey {
+    other == key or @decisions.count_in(:under(other)) == (old @decisions).count_in(:under(other))
+  }
+
+  claim every other: (Model, Version, Int) {
+    (other.0, other.1) == key or @decisions.row(other) == (old @decisions).row(other)
+  }
+
   var rollout = @rollouts.get(key) else panic("it's the model's newest release")
   if rollout.phase is not :open { return }
   rollout.supersede()
