@@ -63,6 +63,9 @@ fn try_to_answer(request: Request, data: Path) -> Reply {
       _ = database.state().release_for(model, serial, running)
       (version, image) = database.change(rules.no_caller(), (state, _) => {
         claim if succeeds { state.installs.row((model, result.0, serial)) is not none }
+        claim if succeeds {
+          state.differs_only_in_install(old state, (model, result.0, serial))
+        }
 
         state.admit(model, serial, running)
       })
@@ -82,6 +85,8 @@ fn try_to_answer(request: Request, data: Path) -> Reply {
               is some(:installing | :silent)
         }
 
+        claim state.differs_only_in_install(old state, (model, version, serial))
+
         state.permit((model, version, serial), tx.now)
       })
 
@@ -93,6 +98,8 @@ fn try_to_answer(request: Request, data: Path) -> Reply {
           state.installs.row((model, version, serial))?.standing is some(standing)
             and (standing is :failed or (standing is :succeeded and outcome is :succeeded))
         }
+
+        claim state.differs_only_in_install(old state, (model, version, serial))
 
         tx.allow_when_full()  // A full disk mustn't put off a halt.
         state.report((model, version, serial), outcome, tx.now)

@@ -96,6 +96,8 @@ fn run(
       and saved_state.Database.change returned _
   }
 
+  claim saved_state.Database.change.calls.size <= 1
+
   // No other command's reply, or refusal, can depend on a key.
   claim before fleet.device_key(_, model, serial) { command == :key(model, serial) }
   claim never uses keys except [fleet.device_key]
@@ -106,6 +108,9 @@ fn run(
       database.state().check_is_newer(model, version)
       image = images.keep(data, images.read_new(image_folder, file))
       database.change(rules.no_caller(), (state, tx) => {
+        claim if succeeds { state.rollouts.row((model, version))?.image == some(image) }
+        claim state.differs_only_in_model(old state, model)
+
         state.publish((model, version), image, policy, operator, tx.now)
       })
 
@@ -114,6 +119,7 @@ fn run(
     :halt(model, version) => {
       database.change(rules.no_caller(), (state, tx) => {
         claim if succeeds { state.rollouts.row((model, version))?.phase == some(:halted) }
+        claim state.differs_only_in_model(old state, model)
 
         tx.allow_when_full()
         state.halt((model, version), operator, tx.now)

@@ -1,5 +1,5 @@
 // The rules that every change to the State has to follow. Each is proved of all of the changes that
-// the server makes, and is also checked before a change is saved.
+// the server makes, and those with a name are also checked before a change is saved.
 part of state
 
 pub State is saved_state.Stored {
