@@ -60,19 +60,44 @@ It listens on 127.0.0.1, and the first line has to be `AUTH token`. A reply is `
 | `KEY model serial` | The key to build into that device |
 
 ## What's proved
-The first three hold for every change that the server saves.
+**Of every change that the server saves,** including any that's added later:
 - A wave widens only when enough of its places have reported success, and never has more devices than places.
-- A halt is never lifted, and no device newly gains permission unless its rollout is open.
+- A halt is either on record as an operator's, or else the rollout's own counts are over the tolerance. An open rollout is never left past either mark, so a wave can't stay undecided once all its places are heard of.
+- Only a model's newest release can be open, and one that's halted or superseded stays so. No device of a halted model takes a place or newly gains permission, in any release.
 - Each count equals the number of devices with that standing. A device has one standing in a release, and once it has had permission, it's never forgotten or sent back to be counted again.
-- The function that grants permission, even to a device that had it before, succeeds exactly when the rollout is open and the device has a place and hasn't reported.
-- An open rollout halts or widens exactly when a report or a silence takes its counts past the marks above, so a wave can't be left undecided once all its places are heard of.
-- A report of success never hides one of failure, no device is offered a downgrade, and a recorded decision never changes.
-- The client hands over an image only if its digest check passed and the server's last reply was a permission. The check itself is only tested.
+- A device has a deadline just while it's downloading or installing. It gets the whole window, asking again doesn't move it, and it isn't given up on before the deadline has passed.
+- Each publication, widening, halt and supersession is recorded once, with its time, its wave and the counts at that moment. Nothing else is recorded, and a record never changes.
 
-The rest is only tested. That includes that each datagram reaches the right function, signatures, the bytes of each block, setting and finding deadlines, that models don't affect each other, that each decision is recorded and shown, and that what's confirmed survives a crash. The tests run the real programs under simulated crashes and disk faults, and compare the rules with a plain model. test/fleet.py runs the built server with 5,000 devices that lose replies, and the largest image.
+**Of each request from a device:**
+- It's only acted on if it's signed with the key of the device that it names and has its address's pass. Without that signature it gets no reply.
+- An offer, a block, `permitted` and `recorded` each come from the rule for that very device, version and outcome. All but a block are only sent once the store says that the change is saved.
+- Permission is granted exactly when the rollout is open and the device has a place and hasn't reported. So a halted model is refused even for a device that had permission before.
+- An offer is made exactly when the model's newest release is open and newer than what's running, and the device hasn't reported and has a place or there's one free. It names that release's image. A block is the right part of the server's copy of that image.
+- A report is accepted exactly when the device had permission, and a success never hides a failure.
+- It changes no other device, release or model, and nor does a device's silence.
+
+**Of the rest:**
+- The search for overdue devices misses none, and a tick that doesn't fail goes on until none is left. Each then counts as silent, or loses its place if it never asked to install.
+- The console runs commands only for an operator whose token was accepted, and tells anyone else just `ERR denied`. PUBLISH and HALT succeed only once they're saved, and change only the model that they name.
+- Of the console's commands only KEY can use a key, and only for the device that it names. The code that decides a device's answer can't use one at all.
+- The client hands over an image only if its SHA-256 is the offer's and the server's last reply was permission for that version. It only trusts a reply that's signed for the request that it has just made, with a new random nonce.
+
+### Where the proofs stop
+- They take the libraries' word for the store, the disk, the token check and random numbers. Those about a file's bytes assume that no other program changes it meanwhile.
+- They're about calls that return, and don't rule out a panic. Each "exactly when" is proved of the rule in src/state.stet. That a good request gets as far as its rule, and is answered, is only tested.
+- Those about every change start from an empty data folder, and say nothing of one that was edited by hand. The rules that src/state_rules.stet names are also checked at run time, on the rows that a change touches.
+
+### What's only tested
+- That what's confirmed survives a crash. The tests run the real programs under simulated crashes and disk faults.
+- That the clock ticks once a second, and stands still while the server is down.
+- How datagrams, keys, passes and console lines are encoded and read, which reason a refusal gives, and what STATUS and HISTORY show.
+- That a published image is the operator's file, and that a download resumes.
+- That no key or token reaches the log or the disk, and no token a reply.
+
+The tests also compare the rules with a plain model. test/fleet.py runs the built server with 5,000 devices that lose replies, and the largest image.
 
 ## What it leaves out
-- Datagrams are signed but not encrypted, and one device's key can't be revoked.
+- Datagrams are signed but not encrypted, and one device's key can't be revoked. Someone who records a request and can forge its address can have it acted on again while its pass lasts, as if the device had retried.
 - Nothing is deleted. Each image stays in the data folder, and each device's part in a release takes about 50 bytes of memory, more with long names. In one run, 300,000 devices took a small image in 40 seconds and 20 MB.
 
 ## Where things are
