@@ -88,6 +88,17 @@ test "halting the wrong version doesn't pass for halting the model" {
   })
 }
 
+test "halting an older release again doesn't pass for halting the model" {
+  with_server(() => {
+    for line in ["PUBLISH lamp 1.0.0 fw.bin", "HALT lamp 1.0.0", "PUBLISH lamp 1.0.1 fw.bin"] {
+      expect command(line) == "OK"
+    }
+
+    expect command("HALT lamp 1.0.0").starts_with("ERR superseded ")
+    expect scene.counts("lamp") == "open wave=1 places=20"
+  })
+}
+
 test "each device has its own key" {
   with_server(() => {
     expect command("KEY lamp 12") == "OK {codec.hex(key_of("lamp", "12"))}"
