@@ -119,6 +119,7 @@ fn run(
     :halt(model, version) => {
       database.change(rules.no_caller(), (state, tx) => {
         claim if succeeds { state.rollouts.row((model, version))?.phase == some(:halted) }
+        claim if succeeds { state.is_halted(model) }
         claim state.differs_only_in_model(old state, model)
 
         tx.allow_when_full()

@@ -165,6 +165,9 @@ pub fn State.halt(edit self, key: RolloutKey, operator: Str, now: Moment) {
   claim if succeeds { @rollouts.row(key)?.phase == some(:halted) }
   claim @differs_only_in_model(old self, key.0)
 
+  // The harm: an operator is told OK, and the model's devices go on installing.
+  claim if succeeds { @is_halted(key.0) }
+
   var rollout = @rollouts.get(key) else fail Rejection.missing
   match rollout.phase {
     :halted => return
