@@ -37,5 +37,4 @@ SPEC.md is silent on these. Each has the answer that the program gives today.
 - A device that has reported on a release, either way, is never offered it again.
 - Calling with the new version doesn't count as a report.
 - A device that lost its place competes for one like any other, and keeps the blocks that it has.
-- HALT of a release that's already halted says OK, even if a newer one is open, which it leaves alone.
 - A rollout's image and options can't be changed once it's published.

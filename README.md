@@ -54,7 +54,7 @@ It listens on 127.0.0.1, and the first line has to be `AUTH token`. A reply is `
 | Command | |
 |-|-|
 | `PUBLISH model version file [option=value …]` | Starts a rollout of a file in the images folder, of up to 256 MiB, and ends the model's last one. Send it once for each model |
-| `HALT model version` | Halts a rollout by hand |
+| `HALT model version` | Halts a model by hand. It has to name the model's newest release, which may be halted already |
 | `STATUS [model]` | Each rollout's counts, beside the successes that it needs and the failures that it allows |
 | `HISTORY model version` | Each decision, with its time, who made it and the counts at that moment |
 | `KEY model serial` | The key to build into that device |
@@ -78,7 +78,7 @@ It listens on 127.0.0.1, and the first line has to be `AUTH token`. A reply is `
 
 **Of the rest:**
 - The search for overdue devices misses none, and a tick that doesn't fail goes on until none is left. Each then counts as silent, or loses its place if it never asked to install.
-- The console runs commands only for an operator whose token was accepted, and tells anyone else just `ERR denied`. PUBLISH and HALT succeed only once they're saved, and change only the model that they name.
+- The console runs commands only for an operator whose token was accepted, and tells anyone else just `ERR denied`. PUBLISH and HALT succeed only once they're saved, and change only the model that they name. When HALT succeeds, that model is halted.
 - Of the console's commands only KEY can use a key, and only for the device that it names. The code that decides a device's answer can't use one at all.
 - The client hands over an image only if its SHA-256 is the offer's and the server's last reply was permission for that version. It only trusts a reply that's signed for the request that it has just made, with a new random nonce.
 

@@ -161,7 +161,7 @@ fn State.supersede(edit self, key: RolloutKey, by: Version, now: Moment) {
 
 // Halting twice is harmless, so an operator who got no reply can just ask again.
 pub fn State.halt(edit self, key: RolloutKey, operator: Str, now: Moment) {
-  claim succeeds == ((old @rollouts).row(key)?.phase is some(:open | :halted))
+  claim succeeds == ((old self).newest(key.0) == some(key.1))
   claim if succeeds { @rollouts.row(key)?.phase == some(:halted) }
   claim @differs_only_in_model(old self, key.0)
 
@@ -169,9 +169,10 @@ pub fn State.halt(edit self, key: RolloutKey, operator: Str, now: Moment) {
   claim if succeeds { @is_halted(key.0) }
 
   var rollout = @rollouts.get(key) else fail Rejection.missing
+  if @newest(key.0) != some(key.1) { fail Rejection.superseded }
   match rollout.phase {
     :halted => return
-    :superseded => fail Rejection.superseded
+    :superseded => panic("nothing has superseded a model's newest release")
     :open => rollout.halt()
   }
 
