@@ -80,6 +80,28 @@ test "a halt that comes while the client checks its finished download still stop
   })
 }
 
+test "a run that overlaps another doesn't swap the image that the other has checked" {
+  with_server(() => {
+    start_rollout("", admitted: 0)
+    scenarios.write_file("images/next.bin", "another build")
+    host("lamp").set_disk_fault(:slow(5s))
+    (first, _) = tasks.all(update, () => {
+      // The first run has its permission, and is waiting for its disk.
+      expect scenarios.becomes_true(1m, () => counts("lamp").ends_with("installing=1"))
+      host("lamp").set_disk_fault(:ok)
+
+      // The second is offered another release, and would have to wait for its own permission.
+      expect command("PUBLISH lamp 3.0.0 next.bin") == "OK"
+      expect scene.lamp(1).ask(:check(scene.v1)) is some(:offer(_, _))
+      scenarios.set_disk_fault(:slow(10s))
+      _ = update()
+    })
+
+    expect first == CommandResult { stdout: "install 2.0.0\n" }
+    expect installed() == firmware()
+  })
+}
+
 test "a device waits out a short outage, and gives up if its key is wrong" {
   with_server(() => {
     start_rollout("", admitted: 0)
