@@ -102,6 +102,24 @@ test "a run that overlaps another doesn't swap the image that the other has chec
   })
 }
 
+test "whenever a second run starts, the first still hands over its image" {
+  with_server(() => {
+    start_rollout("", admitted: 0)
+
+    // The first run waits for the disk at each step, and the second overtakes it at any of them.
+    host("lamp").set_disk_fault(:slow(1s))
+    delay = 1s * each(1..10) + 500ms
+    (first, _) = tasks.all(update, () => {
+      wait(delay)
+      host("lamp").set_disk_fault(:ok)
+      _ = update()
+    })
+
+    expect first == CommandResult { stdout: "install 2.0.0\n" } and installed() == firmware()
+    expect counts("lamp") == "open wave=1 places=20 installing=1"
+  })
+}
+
 test "a device waits out a short outage, and gives up if its key is wrong" {
   with_server(() => {
     start_rollout("", admitted: 0)
