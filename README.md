@@ -32,7 +32,7 @@ Build the two programs with `stet build` and `stet build src/device`. Then, in b
     console 'HISTORY lamp 2.0.0'
     kill $!
 
-Keep FLEET_KEY safe, and never change it, since every device's key comes from it. OPERATORS is a list of `name:token`, with commas between. The client needs a folder of its own with room for the image twice. It exits with 0 when it's done, 3 if the server said no, 2 for a bad setting, and 1 for a failure.
+Keep FLEET_KEY safe, and never change it, since every device's key comes from it. OPERATORS is a list of `name:token`, with commas between. The client needs a folder of its own with room for the image twice, and an update fails if another is using that folder. It exits with 0 when it's done, 3 if the server said no, 2 for a bad setting, and 1 for a failure.
 
 ## How a release rolls out
 Each model has its own rollout, with its own waves and counts. The first devices to call take the open wave's places. Each downloads, asks for permission, installs and reports.
@@ -91,7 +91,7 @@ It listens on 127.0.0.1, and the first line has to be `AUTH token`. A reply is `
 - That what's confirmed survives a crash. The tests run the real programs under simulated crashes and disk faults.
 - That the clock ticks once a second, and stands still while the server is down.
 - How datagrams, keys, passes and console lines are encoded and read, which reason a refusal gives, and what STATUS and HISTORY show.
-- That a published image is the operator's file, and that a download resumes.
+- That a published image is the operator's file, that a download resumes, and that two runs of the client keep out of each other's way.
 - That no key or token reaches the log or the disk, and no token a reply.
 
 The tests also compare the rules with a plain model. test/fleet.py runs the built server with 5,000 devices that lose replies, and the largest image.

@@ -94,7 +94,8 @@ test "a run that overlaps another doesn't swap the image that the other has chec
       expect command("PUBLISH lamp 3.0.0 next.bin") == "OK"
       expect scene.lamp(1).ask(:check(scene.v1)) is some(:offer(_, _))
       scenarios.set_disk_fault(:slow(10s))
-      _ = update()
+      expect update()
+        == CommandResult { exit_code: 1, stderr: "device: another update is using that folder\n" }
     })
 
     expect first == CommandResult { stdout: "install 2.0.0\n" }

@@ -21,6 +21,7 @@ type Action =
 table Problem | message: Literal {
   bad_image   | "the download doesn't match its digest, so it will start again next time"
   bad_reply   | "the server's reply doesn't fit the question"
+  in_use      | "another update is using that folder"
 }
 
 // The exit code is 0 if it's done, 1 for a failure, 2 for a bad setting, and 3 if the server said
@@ -83,6 +84,7 @@ fn update(edit link: Link, running: Version, folder: Path) -> Version {
     files.read,
     download,
     io.copy_file,
+    io.lock,
     io.make_folders,
     io.remove,
     io.rename,
@@ -92,6 +94,10 @@ fn update(edit link: Link, running: Version, folder: Path) -> Version {
   :offer(version, image) = offer else fail_with(offer)
 
   io.make_folders(folder)
+
+  // A second run would replace the image that this one has checked.
+  _lock = io.lock("{folder}/", 0s) catch io.Error { reason: :busy, .. } { fail Problem.in_use }
+
   name = "{codec.hex(image.digest)}.part"
   for other in io.list_names(folder) {
     if other.ends_with(".part") and other != name { io.remove("{folder}/{other}") }
