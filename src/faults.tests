@@ -1,5 +1,6 @@
 // Each test that calls `simulate` runs many times, with a crash, a power loss, a full disk or a
 // failed sync at each of the server's writes in turn.
+import codec
 import tasks
 import server/scenarios { power_loss, set_disk_fault, start, wait }
 import /share/wire { Question }
@@ -16,6 +17,19 @@ test "whatever fails, a release that exists has its image" {
       expect lamp(1).ask(:check(v1)) is some(:offer(_, _))
       expect lamp(1).ask(:block(v2, 2)) == :block(firmware()[2_048..])
     }
+  })
+}
+
+test "whatever fails, a publication leaves no part of an image behind for good" {
+  with_server(() => {
+    _ = simulate(() => command("PUBLISH lamp 2.0.0 fw.bin"))
+    scenarios.write_file("images/fw.bin", "another build")
+    expect command("PUBLISH lamp 2.0.1 fw.bin") == "OK"
+
+    paths = scenarios.main_host().edit_disk(disk => disk.files.keys())
+    copies = paths.filter_map(path => path.strip_prefix("data/images/"))
+    expect not copies.is_empty()
+    for name in copies { expect codec.from_hex(name) is not none }
   })
 }
 
