@@ -2,6 +2,7 @@
 // file can't change a release that's under way.
 import codec
 import error
+import file_changes
 import io
 import sha256
 import /share/names { Image, ImageSize, max_image_size }
@@ -27,6 +28,7 @@ pub fn keep(data: Path, contents: [u8]) -> Image {
   size = ImageSize.of(contents.size) else fail Rejection.size
   image = Image { size, digest: sha256.sha256(contents) }
   io.make_folders("{data}/images")
+  _ = file_changes.remove_temps("{data}/images")  // A crash may have left part of another image.
   io.save(path_of(data, image), contents)
   image
 }

@@ -62,6 +62,18 @@ test "when two operators publish one version at once, only one succeeds" {
   })
 }
 
+test "operators can publish for different models at once" {
+  with_server(() => {
+    scenarios.write_file("images/other.bin", "another build")
+    releases = ["lamp 2.0.0 fw.bin", "plug 2.0.0 fw.bin", "lock 2.0.0 other.bin"]
+    replies = simulate(
+      only: [],
+      () => tasks.map(releases, release => command("PUBLISH {release}", release)),
+    )
+    expect replies == ["OK", "OK", "OK"]
+  })
+}
+
 test "an operator's halt is recorded once, and outlasts a newer release" {
   with_server(() => {
     since = checkpoint()
