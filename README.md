@@ -77,6 +77,7 @@ It listens on 127.0.0.1, and the first line has to be `AUTH token`. A reply is `
 - It changes no other device, release or model, and nor does a device's silence.
 
 **Of the rest:**
+- A check, a command, a tick or a missed deadline never counts as a device's report, or gives it permission.
 - The search for overdue devices misses none, and a tick that doesn't fail goes on until none is left. Each then counts as silent, or loses its place if it never asked to install.
 - The console runs commands only for an operator whose token was accepted, and tells anyone else just `ERR denied`. PUBLISH and HALT succeed only once they're saved, and change only the model that they name. When HALT succeeds, that model is halted.
 - Of the console's commands only KEY can use a key, and only for the device that it names. The code that decides a device's answer can't use one at all.

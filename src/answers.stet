@@ -62,7 +62,10 @@ fn try_to_answer(request: Request, data: Path) -> Reply {
       // Most checks are refused, and those needn't wait in line for a change.
       _ = database.state().release_for(model, serial, running)
       (version, image) = database.change(rules.no_caller(), (state, _) => {
-        claim if succeeds { state.installs.row((model, result.0, serial)) is not none }
+        claim if succeeds {
+          state.has_only_admitted(old state, (model, result.0, serial))
+        }
+
         claim if succeeds {
           state.differs_only_in_install(old state, (model, result.0, serial))
         }

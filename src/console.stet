@@ -109,7 +109,7 @@ fn run(
       image = images.keep(data, images.read_new(image_folder, file))
       database.change(rules.no_caller(), (state, tx) => {
         claim if succeeds { state.rollouts.row((model, version))?.image == some(image) }
-        claim state.differs_only_in_model(old state, model)
+        claim state.differs_only_in_model(old state, model) and state.has_same_installs(old state)
 
         state.publish((model, version), image, policy, operator, tx.now)
       })
@@ -120,7 +120,7 @@ fn run(
       database.change(rules.no_caller(), (state, tx) => {
         claim if succeeds { state.rollouts.row((model, version))?.phase == some(:halted) }
         claim if succeeds { state.is_halted(model) }
-        claim state.differs_only_in_model(old state, model)
+        claim state.differs_only_in_model(old state, model) and state.has_same_installs(old state)
 
         tx.allow_when_full()
         state.halt((model, version), operator, tx.now)

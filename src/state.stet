@@ -86,6 +86,11 @@ pub spec fn State.differs_only_in_install(self, was: State, key: InstallKey) -> 
   same_rollouts and same_installs and @differs_only_in_model(was, key.0)
 }
 
+// Every device stands where it did.
+pub spec fn State.has_same_installs(self, was: State) -> Bool {
+  every key: InstallKey { @installs.row(key) == was.installs.row(key) }
+}
+
 // The rollout's history has gained its next record.
 pub spec fn State.has_recorded(self, was: State, key: RolloutKey) -> Bool {
   next = (key.0, key.1, was.decisions.count_in(:under(key)))
@@ -123,7 +128,7 @@ pub fn State.publish(
 
   claim fails == (newest is some(version) and version >= key.1)
   claim if succeeds { @rollouts.row(key) == some(Rollout(image, policy)) }
-  claim @differs_only_in_model(old self, key.0)
+  claim @differs_only_in_model(old self, key.0) and @has_same_installs(old self)
 
   // It's the one change that can touch two rollouts, and each has that added to its history.
   claim if succeeds { @has_recorded(old self, key) }
@@ -163,7 +168,7 @@ fn State.supersede(edit self, key: RolloutKey, by: Version, now: Moment) {
 pub fn State.halt(edit self, key: RolloutKey, operator: Str, now: Moment) {
   claim succeeds == ((old self).newest(key.0) == some(key.1))
   claim if succeeds { @rollouts.row(key)?.phase == some(:halted) }
-  claim @differs_only_in_model(old self, key.0)
+  claim @differs_only_in_model(old self, key.0) and @has_same_installs(old self)
 
   // The harm: an operator is told OK, and the model's devices go on installing.
   claim if succeeds { @is_halted(key.0) }
@@ -219,6 +224,11 @@ pub spec fn State.has_place_for(self, key: InstallKey) -> Bool {
   }
 }
 
+// A device that's new to the release is downloading, and any other stands where it did.
+pub spec fn State.has_only_admitted(self, was: State, key: InstallKey) -> Bool {
+  @installs.row(key)?.standing == some(was.installs.row(key)?.standing else :downloading)
+}
+
 // Gives a device a place in its model's open wave, unless it has one, and returns what to download.
 pub fn State.admit(edit self, model: Model, serial: Serial, running: Version) -> (Version, Image) {
   claim succeeds
@@ -240,6 +250,8 @@ pub fn State.admit(edit self, model: Model, serial: Serial, running: Version) ->
   claim if succeeds {
     @differs_only_in_install(old self, (model, result.0, serial))
   }
+
+  claim if succeeds { @has_only_admitted(old self, (model, result.0, serial)) }
 
   (version, offered) = @release_for(model, serial, running)
   if not @installs.has((model, version, serial)) {
@@ -325,6 +337,7 @@ pub fn State.has_deadlines(self) -> Bool {
 
 pub fn State.tick(edit self) {
   claim @clock == old @clock + 1
+  claim @has_same_installs(old self)
 
   @clock += 1
 }
@@ -358,6 +371,9 @@ pub fn State.expire(edit self, key: InstallKey, now: Moment) {
 
   // No device is given up on early.
   claim if not is_overdue { @installs.row(key) == was }
+
+  // Whatever its deadline, it's never moved on as if it had called.
+  claim @installs.row(key) == was or @installs.row(key)?.standing is none | some(:silent)
 
   claim @differs_only_in_install(old self, key)
 

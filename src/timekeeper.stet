@@ -28,6 +28,8 @@ fn tick() {
   }
 
   database.change(rules.no_caller(), (state, tx) => {
+    claim state.has_same_installs(old state)
+
     tx.allow_when_full()  // A full disk mustn't put off a halt.
     state.tick()
   })
@@ -36,6 +38,12 @@ fn tick() {
     overdue = database.state().overdue(batch_size)
     if overdue.is_empty() { return }
     _ = tasks.map(overdue, key => database.change(rules.no_caller(), (state, tx) => {
+      claim state.differs_only_in_install(old state, key)
+
+      // The harm: silence passes for a report, or for a request to install.
+      claim state.installs.row(key) == (old state).installs.row(key)
+        or state.installs.row(key)?.standing is none | some(:silent)
+
       tx.allow_when_full()
       state.expire(key, tx.now)
     }))
