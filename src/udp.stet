@@ -13,27 +13,45 @@ data Datagram { sender: net.Peer, bytes: List<u8> }
 // when it's canceled or the socket fails.
 pub fn serve(socket: net.Socket, fleet_key: keys.Key, data: Path) {
   claim never uses answers.answer except [reply_to]
+  claim never uses Udp except [next_datagram, respond]
 
   pass_key = Random.bytes(32)
   tasks.workers<Datagram>(
     limits: tasks.request_limits,
     () => next_datagram(socket),
-    datagram => {
-      reply = reply_to(datagram, fleet_key, pass_key, data) else return
-
-      // If this is lost, the device asks again.
-      _ = Udp.reply(socket, datagram.sender, reply)
-    },
+    datagram => respond(socket, datagram, fleet_key, pass_key, data),
   )
 }
 
 fn next_datagram(socket: net.Socket) -> tasks.Next<Datagram> {
+  claim never uses Udp except [Udp.receive]
+
   var bytes = List<u8>()
   match Udp.receive(socket, edit bytes, wire.max_request_size) {
     :ok(_, sender) => :ok(Datagram { sender, bytes })
     :refused | :timed_out => :not_yet
     :closed | :canceled | :malformed => :done
   }
+}
+
+fn respond(
+  socket: net.Socket,
+  datagram: Datagram,
+  fleet_key: keys.Key,
+  pass_key: [u8],
+  data: Path,
+) {
+  // All that's sent is this datagram's reply, and only to its sender.
+  claim never uses Udp except [Udp.reply]
+  claim before Udp.reply(_, to, bytes) {
+    to == datagram.sender
+      and any reply_to(asked) returned some(reply) { asked == datagram and reply == bytes }
+  }
+
+  reply = reply_to(datagram, fleet_key, pass_key, data) else return
+
+  // If this is lost, the device asks again.
+  _ = Udp.reply(socket, datagram.sender, reply)
 }
 
 fn reply_to(datagram: Datagram, fleet_key: keys.Key, pass_key: [u8], data: Path) -> List<u8>? {
