@@ -32,6 +32,16 @@ test "a device updates and reports" {
   })
 }
 
+test "a device's failure is reported as one, and a report that isn't counted says so" {
+  with_server(() => {
+    start_rollout("first=1", admitted: 1)
+    expect run("report 2.0.0 failed") == CommandResult { exit_code: 3, stdout: "not_permitted\n" }
+    expect update().exit_code == 0
+    expect run("report 2.0.0 failed") == CommandResult { stdout: "recorded\n" }
+    expect counts("lamp") == "halted wave=1 places=1 failed=1"
+  })
+}
+
 test "a download carries on from its last whole block" {
   with_server(() => {
     start_rollout("", admitted: 0)
