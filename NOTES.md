@@ -7,6 +7,9 @@ SPEC.md is silent on these. Each has the answer that the program gives today.
   fleet. The server doesn't know the fleet's size, and a number bounds the damage exactly.
 - **How many successes are enough?** All of the wave's places, less the operator's tolerance for
   failures. A device that hasn't reported yet never helps a wave to widen.
+- **Should each wave be judged alone?** No, earlier waves' successes count too. With `first=100
+  growth=2 tolerance=49` and a perfect first wave, the second widens on 2 successes and 90 failures.
+  With the defaults it needs 70 of its own 80. Judging waves alone would take counts for each.
 - **Can a halt be lifted?** No. The way forward is to publish a newer version for that model.
 - **May a model that's halted fall back on an older release?** No. Only a model's newest release
   gives permission, so a halted model gets none at all.
@@ -14,6 +17,16 @@ SPEC.md is silent on these. Each has the answer that the program gives today.
   reverse, so the order in which datagrams arrive doesn't matter.
 - **Can a device or an operator be anyone?** No. Made-up devices could widen or halt a release, so
   each device signs with its own key, and operators sign in.
+- **Should a recorded request be refused if it's sent again?** It isn't, while its pass lasts. So
+  someone who can record and forge datagrams can replay a check and a refused install, and have the
+  device counted as silent. Refusing would take an hour's memory of nonces, or a counter per device.
+- **Should the server start with a different FLEET_KEY?** It does, even if that's a stray newline.
+  It then hears no device, and their silence halts rollouts for good. It could save a fingerprint of
+  the key, and refuse to start.
+- **Should the server check its copies of images?** It doesn't. If one is damaged, devices throw
+  their downloads away, and the operator just sees no progress. It could check them when it starts.
+- **Who removes an image from the device?** Whatever installs it. The client could, but the device
+  may want its last image to go back to.
 
 ## Rules that must always hold
 1. A wave widens only after enough devices have reported success, and no more devices get the
@@ -24,7 +37,7 @@ SPEC.md is silent on these. Each has the answer that the program gives today.
    failing.
 5. A device installs exactly the image that was published, or nothing.
 6. Whatever the server has confirmed survives a crash, along with the counts behind each decision.
-7. Nobody without a device's key can speak for it or to it.
+7. Nobody without a device's key can make up a request from it or a reply to it.
 
 ## Other rules
 - Deadlines only count the time in which the server was running and could save, so they may come

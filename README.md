@@ -32,7 +32,7 @@ Build the two programs with `stet build` and `stet build src/device`. Then, in b
     console 'HISTORY lamp 2.0.0'
     kill $!
 
-Keep FLEET_KEY safe, and never change it, since every device's key comes from it. OPERATORS is a list of `name:token`, with commas between. The client needs a folder of its own with room for the image twice, and an update fails if another is using that folder. It exits with 0 when it's done, 3 if the server said no, 2 for a bad setting, and 1 for a failure.
+Keep FLEET_KEY safe, and never change it, since every device's key comes from it. OPERATORS is a list of `name:token`, with commas between. The client needs a folder of its own with room for the image twice, and an update fails if another is using that folder. It exits with 0 when it's done, 3 if the server said no, 2 for a bad setting, and 1 for a failure. Install VERSION.bin only straight after an update that exits with 0, and then remove it. The client never does, even once that release is halted.
 
 ## How a release rolls out
 Each model has its own rollout, with its own waves and counts. The first devices to call take the open wave's places. Each downloads, asks for permission, installs and reports.
@@ -85,6 +85,7 @@ It listens on 127.0.0.1, and the first line has to be `AUTH token`. A reply is `
 
 ### Where the proofs stop
 - They take the libraries' word for the store, the disk, the token check and random numbers. Those about a file's bytes assume that no other program changes it meanwhile.
+- Nothing proves or tests that halts, reports and ticks go on when memory is nearly full.
 - They're about calls that return, and don't rule out a panic. Each "exactly when" is proved of the rule in src/state.stet. That a good request gets as far as its rule, and is answered, is only tested.
 - Those about every change start from an empty data folder, and say nothing of one that was edited by hand. The rules that src/state_rules.stet names are also checked at run time, on the rows that a change touches.
 
@@ -98,7 +99,10 @@ It listens on 127.0.0.1, and the first line has to be `AUTH token`. A reply is `
 The tests also compare the rules with a plain model. test/fleet.py runs the built server with 5,000 devices that lose replies, and the largest image.
 
 ## What it leaves out
-- Datagrams are signed but not encrypted, and one device's key can't be revoked. Someone who records a request and can forge its address can have it acted on again while its pass lasts, as if the device had retried.
+- Datagrams are signed but not encrypted, and one device's key can't be revoked. Someone who records a request and can forge its address can have it acted on again while its pass lasts. One that was refused at first may be granted then, without the device knowing (NOTES.md).
+- PUBLISH holds the whole image in memory. If that doesn't fit, it ends the connection with no reply.
+- A backup needs the data folder's images/ as well as the store, or the server has no blocks to send.
+- The client asks for one block at a time, and asks again after half a second. So a link that's slower than that carries each block three times or more.
 - Nothing is deleted. Each image stays in the data folder, and each device's part in a release takes about 50 bytes of memory, more with long names. In one run, 300,000 devices took a small image in 40 seconds and 20 MB.
 
 ## Where things are
