@@ -20,9 +20,8 @@ SPEC.md is silent on these. Each has the answer that the program gives today.
 - **Should a recorded request be refused if it's sent again?** It isn't, while its pass lasts. So
   someone who can record and forge datagrams can replay a check and a refused install, and have the
   device counted as silent. Refusing would take an hour's memory of nonces, or a counter per device.
-- **Should the server start with a different FLEET_KEY?** It does, even if that's a stray newline.
-  It then hears no device, and their silence halts rollouts for good. It could save a fingerprint of
-  the key, and refuse to start.
+- **What if an older folder's next start has a mistyped FLEET_KEY?** It takes that key, since it has
+  nothing to compare it with. That's the one exception to rule 8, and only a backup undoes it.
 - **Should the server check its copies of images?** It doesn't. If one is damaged, devices throw
   their downloads away, and the operator just sees no progress. It could check them when it starts.
 - **Who removes an image from the device?** Whatever installs it. The client could, but the device
@@ -38,6 +37,7 @@ SPEC.md is silent on these. Each has the answer that the program gives today.
 5. A device installs exactly the image that was published, or nothing.
 6. Whatever the server has confirmed survives a crash, along with the counts behind each decision.
 7. Nobody without a device's key can make up a request from it or a reply to it.
+8. A mistake in the fleet key never counts against a release.
 
 ## Other rules
 - Deadlines only count the time in which the server was running and could save, so they may come

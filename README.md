@@ -32,7 +32,9 @@ Build the two programs with `stet build` and `stet build src/device`. Then, in b
     console 'HISTORY lamp 2.0.0'
     kill $!
 
-Keep FLEET_KEY safe, and never change it, since every device's key comes from it. OPERATORS is a list of `name:token`, with commas between. The client needs a folder of its own with room for the image twice, and an update fails if another is using that folder. It exits with 0 when it's done, 3 if the server said no, 2 for a bad setting, and 1 for a failure. Install VERSION.bin only straight after an update that exits with 0, and then remove it. The client never does, even once that release is halted.
+Keep FLEET_KEY safe, since every device's key comes from it. A data folder belongs to the key that it's first started with, and saves a fingerprint of it. With any other key the server exits with 2 before it listens. A folder from a build without fingerprints takes the key of its next start, and that build then won't open it, so back it up first.
+
+OPERATORS is a list of `name:token`, with commas between. The client needs a folder of its own with room for the image twice, and an update fails if another is using that folder. It exits with 0 when it's done, 3 if the server said no, 2 for a bad setting, and 1 for a failure. Install VERSION.bin only straight after an update that exits with 0, and then remove it. The client never does, even once that release is halted.
 
 ## How a release rolls out
 Each model has its own rollout, with its own waves and counts. The first devices to call take the open wave's places. Each downloads, asks for permission, installs and reports.
@@ -67,6 +69,7 @@ It listens on 127.0.0.1, and the first line has to be `AUTH token`. A reply is `
 - Each count equals the number of devices with that standing. A device has one standing in a release, and once it has had permission, it's never forgotten or sent back to be counted again.
 - A device has a deadline just while it's downloading or installing. It gets the whole window, asking again doesn't move it, and it isn't given up on before the deadline has passed.
 - Each publication, widening, halt and supersession is recorded once, with its time, its wave and the counts at that moment. Nothing else is recorded, and a record never changes.
+- The fleet key's fingerprint never changes once it's saved.
 
 **Of each request from a device:**
 - It's only acted on if it's signed with the key of the device that it names and has its address's pass. Without that signature it gets no reply.
@@ -77,6 +80,7 @@ It listens on 127.0.0.1, and the first line has to be `AUTH token`. A reply is `
 - It changes no other device, release or model, and nor does a device's silence.
 
 **Of the rest:**
+- The server doesn't listen or keep time unless the saved fingerprint is its own key's. That a mistyped key has another fingerprint is only tested.
 - A check, a command, a tick or a missed deadline never counts as a device's report, or gives it permission.
 - The search for overdue devices misses none, and a tick that doesn't fail goes on until none is left. Each then counts as silent, or loses its place if it never asked to install.
 - The console runs commands only for an operator whose token was accepted, and tells anyone else just `ERR denied`. PUBLISH and HALT succeed only once they're saved, and change only the model that they name. When HALT succeeds, that model is halted.

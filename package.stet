@@ -7,6 +7,7 @@ limits src/main.stet
   nobody may use saved_state.Tx.skip_proof, saved_state.Tx.rollback, saved_state.Tx.dry_run
   only src/timekeeper may use src/state.State.tick, src/state.State.expire
   only src/console may use src/state.State.publish, src/state.State.halt
+  only src/fleet may use src/state.State.adopt
   only src/udp, src/console may use src/fleet.device_key
   only src/udp may use src/answers.answer
   only src/answers may use src/state.State.admit, src/state.State.permit, src/state.State.report

@@ -31,15 +31,21 @@ fn serve_devices(socket: net.Socket, fleet_key: keys.Key, data: Path) {
   }
 }
 
-// The exit code is 2 for a bad setting, 3 if the data is in use, 4 if it's damaged, and 1 for any
-// other failure.
+// The exit code is 2 for a bad setting or another fleet's key, 3 if the data is in use, 4 if it's
+// damaged, and 1 for any other failure.
 fn main() {
+  // The harm: a server that can't hear its devices uses up their time.
+  claim before timekeeper.run() { fleet.own_folder returned _ }
+  claim before net.listen_udp(_, _) { fleet.own_folder returned _ }
+  claim before listener.serve() { fleet.own_folder returned _ }
+
   system.private_file_modes()  // so that this machine's other users can't read what it saves
   options = cli.read<Options>("rollout")
   operators = config.tokens_from_env("OPERATORS")
   fleet_key = fleet.read_key()
   (image_folder, data) = (options.images.path(), options.data.path())
   with saved_state.Store = database.open_in(data) {
+    fleet.own_folder(fleet_key)
     _serving = serving.begin()
     socket = net.listen_udp(options.listen.host, options.listen.port)
     has_listened = database.upkeep().run(

@@ -22,9 +22,10 @@ pub fn key_of(model: Str, serial: Str) -> [u8; 32] {
 // Two whole blocks and part of a third, with no two alike.
 pub fn firmware() -> List<u8> { List.filled_by(2_500, i => u8(i % 251)) }
 
-pub fn with_server(scene: fn()) {
+pub fn with_server(autostart: Bool = true, scene: fn()) {
   scenarios.run(
     main.main,
+    autostart: autostart,
     settings: [
       "OPERATORS=ann:{token}",
       "FLEET_KEY={fleet_key}",

@@ -13,6 +13,9 @@ import ./rollout { Rollout }
 pub type RolloutKey = (Model, Version)
 pub type InstallKey = (Model, Version, Serial)
 
+// Tells one fleet key from another, and doesn't give the key away.
+pub type Fingerprint = [u8; 32]
+
 // One device's part in one release. `release` repeats the start of the row's key, because the rule
 // that adds up the counts only sees rows.
 pub data Install {
@@ -37,6 +40,9 @@ pub type State {
 
   // Each rollout's decisions are numbered from 0.
   pub readonly decisions: store.Table<(Model, Version, Int), Decision> = store.Table(),
+
+  // Of the fleet key that the data belongs to.
+  pub readonly fingerprint: Fingerprint? = none,
 }
 
 pub State is store.Tables
@@ -111,6 +117,11 @@ fn State.record(
 }
 
 // ## What operators do
+
+// The first fleet key is kept for good.
+pub fn State.adopt(edit self, fingerprint: Fingerprint) {
+  if @fingerprint is none { @fingerprint = fingerprint }
+}
 
 pub fn State.check_is_newer(self, model: Model, version: Version) {
   if @newest(model) is some(newest) and newest >= version { fail Rejection.stale }

@@ -109,6 +109,16 @@ test "the clock can't jump or go back" {
   expect broken_rule(under_way(), after) == "the clock only ticks"
 }
 
+test "the fleet key can't be changed or forgotten" {
+  var before = under_way()
+  before.adopt([1; 32])
+  expect broken_rule(under_way(), before) is none
+
+  var after = copy before
+  after.fingerprint = each(none, some([u8(2); 32]))
+  expect broken_rule(before, after) == "the fleet key is never changed"
+}
+
 test "a decision can't be removed" {
   var after = under_way()
   after.decisions.remove(("lamp", version, 0))

@@ -54,6 +54,9 @@ pub State is saved_state.Stored {
     kept_truth = tx.keeps_rule("each record is true", records_are_true(before, after, tx.now))
     proved require kept_truth
 
+    kept_key = tx.keeps_rule("the fleet key is never changed", key_is_fixed(before, after))
+    proved require kept_key
+
     // These are about rows that the change needn't touch, so they're proved and never run.
     if not tx.skips_proof {
       proved require if before.only_newest_is_open() { after.only_newest_is_open() }
@@ -215,6 +218,10 @@ fn deadlines_bind(before: State, after: State) -> Bool {
     is_given_up = now is none or (now?.standing == some(:silent) and was?.standing != some(:silent))
     not is_given_up or (was?.deadline is some(deadline) and deadline < before.clock)
   })
+}
+
+fn key_is_fixed(before: State, after: State) -> Bool {
+  before.fingerprint is none or after.fingerprint == before.fingerprint
 }
 
 fn history_is_fixed(before: State, after: State) -> Bool {

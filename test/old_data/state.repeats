@@ -1,0 +1,1 @@
+ογϊ†/VσΛΑ1h$›ΰ6#,HύΈΐ8'V,(‘B5ξ
