@@ -2,7 +2,7 @@
 import codec
 import sha256
 import server/scenarios { checkpoint, kill, remove_file, start, write_file }
-import /share/names { Image, Version }
+import /share/names { Image, Model, Version }
 import ./scene { command, counts, Device, lamp, v1, v2, with_server }
 
 with scenarios
@@ -79,5 +79,28 @@ test "a damaged image is reported and held back, and the rest goes on" {
 
     expect not is_marked("fan")
     expect_download(fan(), v2, fan_image())
+  })
+}
+
+test "whatever the damage, every release of that image is held back, and no other" (
+  damage: Damage,
+  is_shared: Bool,
+) {
+  with_server(() => {
+    publish_both()
+    start([])
+    expect command("PUBLISH plug 2.0.0 {if is_shared { "lamp" } else { "fan" }}.bin") == "OK"
+    kill()
+    damage_copy(damage)
+    start([])
+    for (model, is_damaged) in [("fan", false), ("lamp", true), ("plug", is_shared)] {
+      device = Device { model: Model(model), serial: "2" }
+      expect is_marked(model) == is_damaged
+      if is_damaged {
+        expect device.ask(:check(v1)) == :refused(:busy)
+      } else {
+        expect_download(device, v2, fan_image())
+      }
+    }
   })
 }
