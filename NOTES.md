@@ -22,8 +22,6 @@ SPEC.md is silent on these. Each has the answer that the program gives today.
   device counted as silent. Refusing would take an hour's memory of nonces, or a counter per device.
 - **What if an older folder's next start has a mistyped FLEET_KEY?** It takes that key, since it has
   nothing to compare it with. That's the one exception to rule 8, and only a backup undoes it.
-- **Should the server check its copies of images?** It doesn't. If one is damaged, devices throw
-  their downloads away, and the operator just sees no progress. It could check them when it starts.
 - **Who removes an image from the device?** Whatever installs it. The client could, but the device
   may want its last image to go back to.
 
@@ -38,6 +36,7 @@ SPEC.md is silent on these. Each has the answer that the program gives today.
 6. Whatever the server has confirmed survives a crash, along with the counts behind each decision.
 7. Nobody without a device's key can make up a request from it or a reply to it.
 8. A mistake in the fleet key never counts against a release.
+9. The server never offers an image that it has found damaged.
 
 ## Other rules
 - Deadlines only count the time in which the server was running and could save, so they may come
@@ -51,3 +50,5 @@ SPEC.md is silent on these. Each has the answer that the program gives today.
 - Calling with the new version doesn't count as a report.
 - A device that lost its place competes for one like any other, and keeps the blocks that it has.
 - A rollout's image and options can't be changed once it's published.
+- Publishing a damaged image's bytes again mends its copy, but another release that shares the copy
+  stays marked until the next start.

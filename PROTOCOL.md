@@ -46,7 +46,7 @@ A reply is `FA`, a kind, its body, and a tag. The tag is of those three followed
 | 6 `reported` | The device has already reported on this release |
 | 7 `not_permitted` | The report isn't counted, because the device never had permission to install |
 | 8 `no_such_block` | The index is past the end of the image |
-| 9 `busy` | The server couldn't use its disk. Ask again later |
+| 9 `busy` | The server couldn't use its disk, or its copy of the image is damaged. Ask again later |
 
 ## An update
 1. Send `check` now and then. An `offer` gives the device a place in the open wave.

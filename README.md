@@ -61,6 +61,9 @@ It listens on 127.0.0.1, and the first line has to be `AUTH token`. A reply is `
 | `HISTORY model version` | Each decision, with its time, who made it and the counts at that moment |
 | `KEY model serial` | The key to build into that device |
 
+## A damaged image
+At each start, the server checks every open release's copy in the data folder. If one is missing, unreadable or changed, it logs the model, the version and the file to restore. While that release is open, its STATUS line ends with ` image=damaged`, and devices get `busy` in place of an offer or a block, and take no place. Installs, reports and deadlines go on. Restore the file and restart, or publish a newer version. Damage that comes later is only found at the next start.
+
 ## What's proved
 **Of every change that the server saves,** including any that's added later:
 - A wave widens only when enough of its places have reported success, and never has more devices than places.
@@ -76,6 +79,7 @@ It listens on 127.0.0.1, and the first line has to be `AUTH token`. A reply is `
 - An offer, a block, `permitted` and `recorded` each come from the rule for that very device, version and outcome. All but a block are only sent once the store says that the change is saved.
 - Permission is granted exactly when the rollout is open and the device has a place and hasn't reported. So a halted model is refused even for a device that had permission before.
 - An offer is made exactly when the model's newest release is open and newer than what's running, and the device hasn't reported and has a place or there's one free. It names that release's image. A block is the right part of the server's copy of that image.
+- A release that was found damaged gets no offer, place or block, whatever that rule says.
 - A report is accepted exactly when the device had permission, and a success never hides a failure.
 - It changes no other device, release or model, and nor does a device's silence.
 
@@ -97,6 +101,7 @@ It listens on 127.0.0.1, and the first line has to be `AUTH token`. A reply is `
 - That what's confirmed survives a crash. The tests run the real programs under simulated crashes and disk faults.
 - That the clock ticks once a second, and stands still while the server is down.
 - How datagrams, keys, passes and console lines are encoded and read, which reason a refusal gives, and what STATUS and HISTORY show.
+- That a start finds every open release whose copy is damaged.
 - That a published image is the operator's file, that a download resumes, and that two runs of the client keep out of each other's way.
 - That no key or token reaches the log or the disk, and no token a reply.
 
@@ -110,6 +115,6 @@ The tests also compare the rules with a plain model. test/fleet.py runs the buil
 - Nothing is deleted. Each image stays in the data folder, and each device's part in a release takes about 50 bytes of memory, more with long names. In one run, 300,000 devices took a small image in 40 seconds and 20 MB.
 
 ## Where things are
-- **share/** has the names and the datagrams, and **src/device/** is the client.
+- **share/** has the names, the datagrams and the check of an image's file, and **src/device/** is the client.
 - **src/policy.stet** and **src/rollout.stet** decide when to widen and halt. **src/state.stet** has the stored tables, and **src/state_rules.stet** the rules for every change.
 - **src/udp.stet** and **src/answers.stet** serve devices, **src/console.stet** serves operators, and **src/timekeeper.stet** notices silence.

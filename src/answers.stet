@@ -3,17 +3,23 @@ import server/rules
 import server/saved_state
 import /share/names { Version }
 import /share/wire { Refusal, Reply, Request }
-import ./images
+import ./images { Damaged }
 import ./state { database, InstallKey, State }
 
-pub fn answer(request: Request, data: Path) -> Reply {
+pub fn answer(request: Request, data: Path, damaged: Damaged) -> Reply {
   // A failure never passes for a yes.
   claim result is :refused(_) or try_to_answer(request) returned result
+
+  // The harm: a device is sent an image that's known to be damaged.
+  claim if result is :offer(version, _) { not damaged.has((request.model, version)) }
+  claim if result is :block(_) {
+    request.question is :block(version, _) and not damaged.has((request.model, version))
+  }
 
   // It's given no key and can't get one, so no answer can give a key away.
   claim never uses keys
 
-  try_to_answer(request, data) catch e {
+  try_to_answer(request, data, damaged) catch e {
     match e {
       Refusal(refusal) => :refused(refusal)
       else => {
@@ -24,7 +30,7 @@ pub fn answer(request: Request, data: Path) -> Reply {
   }
 }
 
-fn try_to_answer(request: Request, data: Path) -> Reply {
+fn try_to_answer(request: Request, data: Path, damaged: Damaged) -> Reply {
   // Each kind of yes answers just its own question, and comes from the State's rule for this device
   // and this version.
   claim if succeeds {
@@ -70,13 +76,19 @@ fn try_to_answer(request: Request, data: Path) -> Reply {
           state.differs_only_in_install(old state, (model, result.0, serial))
         }
 
-        state.admit(model, serial, running)
+        // A change that fails saves nothing, so a damaged release gives out no place.
+        claim if succeeds { not damaged.has((model, result.0)) }
+
+        offer = state.admit(model, serial, running)
+        if damaged.has((model, offer.0)) { fail Refusal.busy }
+        offer
       })
 
       :offer(version, image)
     }
     :block(version, index) => {
       image = database.state().place_of((model, version, serial)).image
+      if damaged.has((model, version)) and images.has_block(image, index) { fail Refusal.busy }
       :block(images.read_block(data, image, index))
     }
     :install(version) => {

@@ -9,7 +9,7 @@ import server/rules
 import server/saved_state
 import ./commands { Command }
 import ./fleet
-import ./images
+import ./images { Damaged }
 import ./listings
 import ./rejection { Rejection }
 import ./state { database, State }
@@ -28,9 +28,10 @@ pub fn handle_connection(
   fleet_key: keys.Key,
   image_folder: Path,
   data: Path,
+  damaged: Damaged,
 ) {
   // A command only runs for an operator who has signed in, and under that operator's name.
-  claim before run(_, operator, _, _, _) { sign_in returned some(operator) }
+  claim before run(_, operator, _, _, _, _) { sign_in returned some(operator) }
   claim never uses saved_state.Store except [run]
   claim never uses keys except [run]
 
@@ -44,7 +45,7 @@ pub fn handle_connection(
   loop {
     connection.mark_idle()  // A shutdown doesn't wait for a connection that is between commands.
     line = connection.read_line(max_line_size)
-    reply = run(commands.parse(line), operator, fleet_key, image_folder, data) catch e {
+    reply = run(commands.parse(line), operator, fleet_key, image_folder, data, damaged) catch e {
       match e {
         Rejection(reason) => "ERR {reason.name} {reason.message}"
         else => {
@@ -83,6 +84,7 @@ fn run(
   fleet_key: keys.Key,
   image_folder: Path,
   data: Path,
+  damaged: Damaged,
 ) -> Text {
   // A publication or a halt is only confirmed once it's saved, for the release that was named.
   claim if succeeds and command is :publish(model, version, _, policy) {
@@ -130,7 +132,7 @@ fn run(
     }
     :history(model, version) => listing(listings.history(database.state(), (model, version)))
     :key(model, serial) => "OK {codec.hex(fleet.device_key(fleet_key, model, serial))}"
-    :status(model) => listing(listings.status(database.state(), model))
+    :status(model) => listing(listings.status(database.state(), model, damaged))
   }
 }
 

@@ -5,9 +5,14 @@ import error
 import file_changes
 import io
 import sha256
+import /share/image_file { has_digest }
 import /share/names { Image, ImageSize, max_image_size }
 import /share/wire { block_size, Refusal }
 import ./rejection { Rejection }
+import ./state { RolloutKey, State }
+
+// The open releases whose copies were missing, unreadable or changed when the server started.
+pub type Damaged = Set<RolloutKey>
 
 // Returns the contents of a file in the operator's folder.
 pub fn read_new(folder: Path, name: Str) -> List<u8> fails Rejection {
@@ -33,6 +38,35 @@ pub fn keep(data: Path, contents: [u8]) -> Image {
   image
 }
 
+// Reads every open release's copy, and logs those that have to be restored.
+pub fn find_damaged(data: Path, state: State) -> Damaged {
+  var damaged = Damaged(), verdicts = Map<Image, Bool>()  // Models may share an image.
+  for (release, rollout) in state.rollouts.all().to_list() {
+    if rollout.phase is not :open { continue }
+    if verdicts.get_or_insert_by(rollout.image, () => is_sound(data, rollout.image)) { continue }
+    (model, version) = release
+    Log.line("{model} {version}: its image is damaged, so restore {path_of(data, rollout.image)}")
+    damaged.add(release)
+  }
+
+  damaged
+}
+
+fn is_sound(data: Path, image: Image) -> Bool {
+  claim every stored: List<u8> {
+    if result and io.holds(path_of(data, image).display(), stored) {
+      sha256.sha256_of(stored) == image.digest
+    }
+  }
+
+  has_digest(path_of(data, image), image) catch e {
+    Log.line("can't check an image: {e}")
+    false
+  }
+}
+
+pub fn has_block(image: Image, index: u32) -> Bool { Int(index) * block_size < image.size }
+
 pub fn read_block(data: Path, image: Image, index: u32) -> List<u8> {
   // A block is just that part of the stored copy, if nothing else changes the copy meanwhile.
   claim never uses files except [files.read]
@@ -43,8 +77,8 @@ pub fn read_block(data: Path, image: Image, index: u32) -> List<u8> {
     }
   }
 
+  if not has_block(image, index) { fail Refusal.no_such_block }
   start = Int(index) * block_size
-  if start >= image.size { fail Refusal.no_such_block }
   io.open(path_of(data, image)).read_exact(start, min(block_size, image.size - start))
     else fail error.other("the copy of image {codec.hex(image.digest)} is cut short")
 }

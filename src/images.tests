@@ -3,6 +3,7 @@ import codec
 import sha256
 import server/scenarios { checkpoint, kill, remove_file, start, write_file }
 import /share/names { Image, Model, Version }
+import /share/wire
 import ./scene { command, counts, Device, lamp, v1, v2, with_server }
 
 with scenarios
@@ -102,5 +103,59 @@ test "whatever the damage, every release of that image is held back, and no othe
         expect_download(device, v2, fan_image())
       }
     }
+  })
+}
+
+fn start_damaged() {
+  publish_both()
+  damage_copy(:flipped(0, 0))
+  start([])
+  expect is_marked("lamp")
+}
+
+test "restoring the file and restarting clears the mark" {
+  with_server(() => {
+    start_damaged()
+    write_file(lamp_copy(), lamp_image())
+    start([])
+    expect not is_marked("lamp")
+    expect_download(lamp(2), v2, lamp_image())
+  })
+}
+
+test "a release that's published since the start isn't marked, even with the same image" {
+  with_server(() => {
+    start_damaged()
+    expect command("PUBLISH lamp 2.0.1 lamp.bin") == "OK"
+    expect command("STATUS lamp").contains("\nlamp 2.0.0 superseded ") and not is_marked("lamp")
+    expect_download(lamp(2), Version { ..v2, patch: 1 }, lamp_image())
+  })
+}
+
+test "a damaged release can be halted, and is then neither marked nor checked" {
+  with_server(() => {
+    start_damaged()
+    expect command("HALT lamp 2.0.0") == "OK" and not is_marked("lamp")
+    expect not command("HISTORY lamp 2.0.0").contains("damaged")
+    for question in [wire.Question.check(v1), :block(v2, 0)] {
+      expect lamp(1).ask(question) == :refused(:halted)
+    }
+
+    since = checkpoint()
+    start([])
+    expect not since.was_logged("damaged")
+  })
+}
+
+test "a damaged release's wave can be full, and its deadlines pass" {
+  with_server(() => {
+    write_file("images/fw.bin", lamp_image())
+    scene.start_rollout("first=1 silence=5s", admitted: 1)
+    lamp(1).install()
+    damage_copy(:missing)
+    start([])
+    expect is_marked("lamp") and lamp(2).ask(:check(v1)) == :refused(:wave_full)
+    scenarios.wait(7s)
+    expect counts("lamp") == "halted wave=1 places=1 silent=1"
   })
 }

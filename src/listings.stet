@@ -1,16 +1,19 @@
 // What the console shows the operator.
 import /share/names { Model }
+import ./images { Damaged }
 import ./policy { Count, Counts, Policy }
 import ./rejection { Rejection }
 import ./state { RolloutKey, State }
 
 // Returns a line for each release of a model, or of every model.
-pub fn status(state: State, only: Model?) -> List<Text> {
+pub fn status(state: State, only: Model?, damaged: Damaged) -> List<Text> {
   all = state.rollouts.all()
   rows = if only is some(model) { all.under(model) } else { all }
   rows.to_list().map((((model, version), rollout)) => {
+    is_marked = rollout.phase is :open and damaged.has((model, version))
     "{model} {version} {rollout.phase.name} "
       + figures(rollout.policy, rollout.wave, rollout.places, rollout.counts)
+      + if is_marked { " image=damaged" } else { "" }
   })
 }
 

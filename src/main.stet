@@ -10,6 +10,7 @@ import server/listener
 import server/saved_state
 import ./console
 import ./fleet
+import ./images { Damaged }
 import ./state { database }
 import ./timekeeper
 import ./udp
@@ -23,8 +24,8 @@ data Options is cli.Cli {
 }
 
 // Runs until the console's listener shuts down, which cancels it.
-fn serve_devices(socket: net.Socket, fleet_key: keys.Key, data: Path) {
-  tasks.cancel_when(() => udp.serve(socket, fleet_key, data), timekeeper.run)
+fn serve_devices(socket: net.Socket, fleet_key: keys.Key, data: Path, damaged: Damaged) {
+  tasks.cancel_when(() => udp.serve(socket, fleet_key, data, damaged), timekeeper.run)
   if not tasks.is_canceled() {
     Log.line("the devices' socket failed")
     tasks.quit(1)
@@ -39,6 +40,11 @@ fn main() {
   claim before net.listen_udp(_, _) { fleet.own_folder returned _ }
   claim before listener.serve() { fleet.own_folder returned _ }
 
+  // Devices are answered in the light of what the check of the images found.
+  claim before udp.serve(_, _, _, known) {
+    any images.find_damaged(_, _) returned found { identical(found, known) }
+  }
+
   system.private_file_modes()  // so that this machine's other users can't read what it saves
   options = cli.read<Options>("rollout")
   operators = config.tokens_from_env("OPERATORS")
@@ -47,6 +53,7 @@ fn main() {
   with saved_state.Store = database.open_in(data) {
     fleet.own_folder(fleet_key)
     _serving = serving.begin()
+    damaged = images.find_damaged(data, database.state())
     socket = net.listen_udp(options.listen.host, options.listen.port)
     has_listened = database.upkeep().run(
       () => listener.serve(
@@ -60,9 +67,10 @@ fn main() {
           fleet_key,
           image_folder,
           data,
+          damaged,
         ),
         console.send_goodbye,
-        background: () => serve_devices(socket, fleet_key, data),
+        background: () => serve_devices(socket, fleet_key, data, damaged),
       )
     )
     if not has_listened { tasks.quit(1) }

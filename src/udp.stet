@@ -6,12 +6,13 @@ import tasks
 import /share/wire { Reply, Request }
 import ./answers
 import ./fleet
+import ./images { Damaged }
 
 data Datagram { sender: net.Peer, bytes: List<u8> }
 
 // Gives each datagram a task of its own, so one that waits for the disk holds up no other. Returns
 // when it's canceled or the socket fails.
-pub fn serve(socket: net.Socket, fleet_key: keys.Key, data: Path) {
+pub fn serve(socket: net.Socket, fleet_key: keys.Key, data: Path, damaged: Damaged) {
   claim never uses answers.answer except [reply_to]
   claim never uses Udp except [next_datagram, respond]
 
@@ -19,7 +20,7 @@ pub fn serve(socket: net.Socket, fleet_key: keys.Key, data: Path) {
   tasks.workers<Datagram>(
     limits: tasks.request_limits,
     () => next_datagram(socket),
-    datagram => respond(socket, datagram, fleet_key, pass_key, data),
+    datagram => respond(socket, datagram, fleet_key, pass_key, data, damaged),
   )
 }
 
@@ -40,6 +41,7 @@ fn respond(
   fleet_key: keys.Key,
   pass_key: [u8],
   data: Path,
+  damaged: Damaged,
 ) {
   // All that's sent is this datagram's reply, and only to its sender.
   claim never uses Udp except [Udp.reply]
@@ -48,15 +50,21 @@ fn respond(
       and any reply_to(asked) returned some(reply) { asked == datagram and reply == bytes }
   }
 
-  reply = reply_to(datagram, fleet_key, pass_key, data) else return
+  reply = reply_to(datagram, fleet_key, pass_key, data, damaged) else return
 
   // If this is lost, the device asks again.
   _ = Udp.reply(socket, datagram.sender, reply)
 }
 
-fn reply_to(datagram: Datagram, fleet_key: keys.Key, pass_key: [u8], data: Path) -> List<u8>? {
+fn reply_to(
+  datagram: Datagram,
+  fleet_key: keys.Key,
+  pass_key: [u8],
+  data: Path,
+  damaged: Damaged,
+) -> List<u8>? {
   // A request is only acted on if the device that it names signed it, and knew its address's pass.
-  claim before answers.answer(request, _) {
+  claim before answers.answer(request, _, _) {
     is_from_device(datagram, request) and pass_for(datagram.sender) returned request.pass
   }
 
@@ -79,7 +87,12 @@ fn reply_to(datagram: Datagram, fleet_key: keys.Key, pass_key: [u8], data: Path)
 
   if not wire.is_signed(datagram.bytes, key) { return none }
   pass = pass_for(datagram.sender, pass_key)
-  reply: Reply = if request.pass == pass { answers.answer(request, data) } else { :retry(pass) }
+  reply: Reply = if request.pass == pass {
+    answers.answer(request, data, damaged)
+  } else {
+    :retry(pass)
+  }
+
   wire.encode_reply(reply, datagram.bytes, key)
 }
 

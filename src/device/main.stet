@@ -3,8 +3,7 @@ import cli
 import codec
 import io
 import settings
-import sha256
-import system
+import /share/image_file { has_digest }
 import /share/names { Image, Model, Serial, Version }
 import /share/wire { block_size, DeviceKey, Outcome, Refusal, Reply }
 import ./link { Link, Unreachable }
@@ -132,30 +131,6 @@ fn download(edit link: Link, version: Version, image: Image, path: Path) {
     :block(bytes) = reply else fail_with(reply)
     file.write_at(index * block_size, bytes)
   }
-}
-
-fn has_digest(path: Path, image: Image) -> Bool {
-  claim never uses files except [files.read]
-  claim every contents: List<u8> {
-    if succeeds and io.holds(path.display(), contents) {
-      result == (sha256.sha256_of(contents) == image.digest)
-    }
-  }
-
-  var hash = sha256.Sha256.new(), input = io.reader(path)
-  while input.fill(1) > 0 {
-    invariant input.name == path.display() and input.end == system.no_limit
-    invariant every contents: List<u8> {
-      if io.holds(path.display(), contents) {
-        input.position() <= contents.size and hash.has_input(contents[..input.position()])
-      }
-    }
-
-    hash.add(input.buffered())
-    input.skip(input.buffered().size)
-  }
-
-  hash.digest() == image.digest
 }
 
 fn fail_with(reply: Reply) -> never {
