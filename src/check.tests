@@ -52,7 +52,7 @@ test "a halted model is offered nothing, not even the release before" {
 }
 
 fn check_with(pass: u64) -> Request {
-  Request { nonce: 1, pass, model: "lamp", serial: "1", question: :check(v1) }
+  Request { nonce: scene.new_nonce(), pass, model: "lamp", serial: "1", question: :check(v1) }
 }
 
 test "a datagram that isn't signed by its device gets no reply" {

@@ -83,12 +83,20 @@ pub fn exchange(socket: Str, request: Request) -> Reply? {
   wire.decode_reply(write_bytes(socket, datagram, 5s).bytes(), datagram, key)
 }
 
+pub fn Device.socket(self, suffix: Str = "") -> Text { "{@model} {@serial} {suffix}" }
+
+// Returns a request that has a new nonce, and the pass that the named socket has just been given.
+pub fn Device.prepare(self, question: Question, socket: Str) -> Request? {
+  request = Request { nonce: new_nonce(), pass: 0, model: @model, serial: @serial, question }
+  :retry(pass) = try exchange(socket, request) else panic("it was answered without a pass")
+  Request { ..request, nonce: new_nonce(), pass }
+}
+
+pub fn new_nonce() -> u64 { Random.bytes(8).be64(0) else panic("there are 8 bytes") }
+
 // Gets a pass, and then asks.
 pub fn Device.ask(self, question: Question, socket: Str = "") -> Reply? {
-  name = "{@model} {@serial} {socket}"
-  request = Request { nonce: 1, pass: 0, model: @model, serial: @serial, question }
-  :retry(pass) = try exchange(name, request) else panic("it was answered without a pass")
-  exchange(name, Request { ..request, nonce: 2, pass })
+  exchange(@socket(socket), try @prepare(question, @socket(socket)))
 }
 
 // Publishes 2.0.0 for lamps with these options, and has lamps 1 to `admitted` take their places.
