@@ -1,0 +1,51 @@
+// Someone with no key records a device's datagrams, and sends them again.
+import server/scenarios { start, wait }
+import /share/wire { Question, Reply, Request }
+import ./scene { counts, exchange, lamp, start_rollout, v1, v2, with_server }
+
+with scenarios
+
+fn home() -> Text { lamp(1).socket() }
+
+fn prepare(question: Question) -> Request {
+  lamp(1).prepare(question, home()) else panic("nothing is lost")
+}
+
+// A request always gives the same bytes, so this sends a copy, from the device's own address.
+fn replay(request: Request) { _ = exchange(home(), request) }
+
+test "copies of a check and a refused install don't get a device permission" {
+  with_server(() => {
+    start_rollout("first=1 download=2s silence=2s", admitted: 0)
+    check = prepare(:check(v1))
+    expect exchange(home(), check) is some(:offer(_, _))
+    wait(4s)
+    install = prepare(:install(v2))
+    expect exchange(home(), install) == :refused(:not_admitted)
+
+    for request in [check, install] { replay(request) }
+    expect counts("lamp") == "open wave=1 places=1"
+    wait(4s)
+    expect counts("lamp") == "open wave=1 places=1"
+    expect lamp(1).ask(:check(v1)) is some(:offer(_, _))
+    lamp(1).install()
+  })
+}
+
+test "a copy of a refused failure doesn't halt the release, even after a restart" {
+  with_server(() => {
+    start_rollout("first=1", admitted: 1)
+    failure = prepare(:report(v2, :failed))
+    expect exchange(home(), failure) == :refused(:not_permitted)
+    lamp(1).install()
+    lamp(1).report(:succeeded)
+
+    replay(failure)
+    expect counts("lamp") == "open wave=2 places=5 succeeded=1"
+    start([])
+    replay(failure)
+    expect counts("lamp") == "open wave=2 places=5 succeeded=1"
+    lamp(1).report(:failed)
+    expect counts("lamp") == "halted wave=2 places=5 failed=1"
+  })
+}
