@@ -1,5 +1,5 @@
 // Someone with no key records a device's datagrams, and sends them again.
-import server/scenarios { start, wait }
+import server/scenarios { move_clock, start, wait }
 import /share/wire { Question, Reply, Request }
 import ./scene { counts, exchange, lamp, start_rollout, v1, v2, with_server }
 
@@ -47,5 +47,52 @@ test "a copy of a refused failure doesn't halt the release, even after a restart
     expect counts("lamp") == "open wave=2 places=5 succeeded=1"
     lamp(1).report(:failed)
     expect counts("lamp") == "halted wave=2 places=5 failed=1"
+  })
+}
+
+// How a datagram first reaches the server. All but the first get `retry`.
+type Route = direct | from_elsewhere | while_the_date_is_wrong
+type Step = send(question: u8, Route) | restart
+
+const questions: [Question] = [
+  :check(v1),
+  :block(v2, 0),
+  :install(v2),
+  :report(v2, :succeeded),
+  :report(v2, :failed),
+]
+
+fn send_first(request: Request, route: Route) -> Reply? {
+  match route {
+    :direct => exchange(home(), request)
+    :from_elsewhere => exchange("elsewhere", request)
+    :while_the_date_is_wrong => {
+      move_clock(1h)
+      reply = exchange(home(), request)
+      move_clock(-1h)
+      reply
+    }
+  }
+}
+
+test "whatever its answer was, a copy of a datagram changes nothing" (steps: [Step; 5]) {
+  with_server(() => {
+    start_rollout("first=1", admitted: 0)
+    var recorded = List<Request>()
+    for step in steps {
+      match step {
+        :send(question, route) => {
+          request = prepare(questions[Int(question) % questions.size])
+          reply = send_first(request, route) else panic("a new datagram is answered")
+          expect (reply is :retry(_)) == (route is not :direct)
+          recorded.push(request)
+        }
+        :restart => start([])
+      }
+
+      before = counts("lamp")
+      for request in recorded { replay(request) }
+      expect counts("lamp") == before
+    }
   })
 }
