@@ -17,9 +17,6 @@ SPEC.md is silent on these. Each has the answer that the program gives today.
   reverse, so the order in which datagrams arrive doesn't matter.
 - **Can a device or an operator be anyone?** No. Made-up devices could widen or halt a release, so
   each device signs with its own key, and operators sign in.
-- **Should a recorded request be refused if it's sent again?** It isn't, while its pass lasts. So
-  someone who can record and forge datagrams can replay a check and a refused install, and have the
-  device counted as silent. Refusing would take an hour's memory of nonces, or a counter per device.
 - **What if an older folder's next start has a mistyped FLEET_KEY?** It takes that key, since it has
   nothing to compare it with. That's the one exception to rule 8, and only a backup undoes it.
 - **Who removes an image from the device?** Whatever installs it. The client could, but the device
@@ -34,7 +31,8 @@ SPEC.md is silent on these. Each has the answer that the program gives today.
    failing.
 5. A device installs exactly the image that was published, or nothing.
 6. Whatever the server has confirmed survives a crash, along with the counts behind each decision.
-7. Nobody without a device's key can make up a request from it or a reply to it.
+7. Nobody without a device's key can speak for it, even by repeating what it said, or make up a
+   reply to it.
 8. A mistake in the fleet key never counts against a release.
 9. The server never offers an image that it has found damaged.
 
@@ -52,3 +50,5 @@ SPEC.md is silent on these. Each has the answer that the program gives today.
 - A rollout's image and options can't be changed once it's published.
 - Publishing a damaged image's bytes again mends its copy, but another release that shares the copy
   stays marked until the next start.
+- A copy of a datagram gets no reply while the server remembers it, and `retry` after that. A copy of
+  a request for a block gets the block.

@@ -1,5 +1,5 @@
 # The devices' protocol
-A device sends a request in one UDP datagram, and the server sends one reply. Any request is safe to repeat, so a device that hears nothing asks again. A datagram that's malformed or wrongly signed gets no reply.
+A device sends a request in one UDP datagram, and the server sends one reply. Any request is safe to repeat, so a device that hears nothing asks again, with a new nonce. A datagram that's malformed or wrongly signed gets no reply. An exact copy of one that was answered changes nothing, and may get no reply either.
 
 Numbers are big-endian. A *name* is a length byte and 1 to 64 printable ASCII characters, with no space. A *version* is three 16-bit numbers. A *tag* is an HMAC-SHA-256, of 32 bytes, under the device's own key.
 
@@ -34,7 +34,7 @@ A reply is `FA`, a kind, its body, and a tag. The tag is of those three followed
 | 3 `permitted` | |
 | 4 `recorded` | |
 | 5 `refused` | A reason, in 1 byte |
-| 6 `retry` | A pass, in 8 bytes. Ask again with it. It shows that the device's address isn't forged, and lasts until that changes, or for an hour at most |
+| 6 `retry` | A pass, in 8 bytes. Ask again with it. It shows that the device's address isn't forged, and lasts until that changes, or for an hour at most. The server may end it sooner |
 
 | Reason | |
 |-|-|

@@ -64,6 +64,9 @@ It listens on 127.0.0.1, and the first line has to be `AUTH token`. A reply is `
 ## A damaged image
 At each start, the server checks every open release's copy in the data folder. If one is missing, unreadable or changed, it logs the model, the version and the file to restore. While that release is open, its STATUS line ends with ` image=damaged`, and devices get `busy` in place of an offer or a block, and take no place. Installs, reports and deadlines go on. Restore the file and restart, or publish a newer version. Damage that comes later is only found at the next start.
 
+## Replayed datagrams
+Once the server has answered a datagram, a copy of it changes nothing, even after a restart. It remembers up to 65,536 datagrams, apart from requests for blocks, and only forgets one when it ends the pass that it came with. A device that sends 1,024 ends only its own passes. When the memory is full, every device needs a new pass, which costs it one `retry`. Downloads go on with their old ones.
+
 ## What's proved
 **Of every change that the server saves,** including any that's added later:
 - A wave widens only when enough of its places have reported success, and never has more devices than places.
@@ -76,6 +79,7 @@ At each start, the server checks every open release's copy in the data folder. I
 
 **Of each request from a device:**
 - It's only acted on if it's signed with the key of the device that it names and has its address's pass. Without that signature it gets no reply.
+- A request for a block changes nothing. Any other is shown to the memory of datagrams before it gets any reply, and is only acted on if the memory finds it fresh. The memory finds a datagram fresh at most once, stays within its bound, and accepts the newest pass with any datagram that it doesn't hold.
 - An offer, a block, `permitted` and `recorded` each come from the rule for that very device, version and outcome. All but a block are only sent once the store says that the change is saved.
 - Permission is granted exactly when the rollout is open and the device has a place and hasn't reported. So a halted model is refused even for a device that had permission before.
 - An offer is made exactly when the model's newest release is open and newer than what's running, and the device hasn't reported and has a place or there's one free. It names that release's image. A block is the right part of the server's copy of that image.
@@ -101,6 +105,7 @@ At each start, the server checks every open release's copy in the data folder. I
 - That what's confirmed survives a crash. The tests run the real programs under simulated crashes and disk faults.
 - That the clock ticks once a second, and stands still while the server is down.
 - How datagrams, keys, passes and console lines are encoded and read, which reason a refusal gives, and what STATUS and HISTORY show.
+- That a copy is looked up as the same datagram, and that a restart ends every pass.
 - That a start finds every open release whose copy is damaged.
 - That a published image is the operator's file, that a download resumes, and that two runs of the client keep out of each other's way.
 - That no key or token reaches the log or the disk, and no token a reply.
@@ -108,7 +113,9 @@ At each start, the server checks every open release's copy in the data folder. I
 The tests also compare the rules with a plain model. test/fleet.py runs the built server with 5,000 devices that lose replies, and the largest image.
 
 ## What it leaves out
-- Datagrams are signed but not encrypted, and one device's key can't be revoked. Someone who records a request and can forge its address can have it acted on again while its pass lasts. One that was refused at first may be granted then, without the device knowing (NOTES.md).
+- Datagrams are signed but not encrypted, and one device's key can't be revoked.
+- A datagram that's held back, and first arrives late, is acted on while its pass lasts, and the device may not know. Someone who can drop a device's datagrams, or always get a copy in first from another address, can still keep it from being heard.
+- A flood from 64 or more devices' keys can fill the memory of datagrams again and again. A device is then only heard if its round trip takes less time than 65,536 requests do.
 - PUBLISH holds the whole image in memory. If that doesn't fit, it ends the connection with no reply.
 - A backup needs the data folder's images/ as well as the store, or the server has no blocks to send.
 - The client asks for one block at a time, and asks again after half a second. So a link that's slower than that carries each block three times or more.
@@ -117,4 +124,4 @@ The tests also compare the rules with a plain model. test/fleet.py runs the buil
 ## Where things are
 - **share/** has the names, the datagrams and the check of an image's file, and **src/device/** is the client.
 - **src/policy.stet** and **src/rollout.stet** decide when to widen and halt. **src/state.stet** has the stored tables, and **src/state_rules.stet** the rules for every change.
-- **src/udp.stet** and **src/answers.stet** serve devices, **src/console.stet** serves operators, and **src/timekeeper.stet** notices silence.
+- **src/udp.stet** and **src/answers.stet** serve devices, **src/replays.stet** knows copies of datagrams, **src/console.stet** serves operators, and **src/timekeeper.stet** notices silence.

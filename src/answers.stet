@@ -16,6 +16,9 @@ pub fn answer(request: Request, data: Path, damaged: Damaged) -> Reply {
     request.question is :block(version, _) and not damaged.has((request.model, version))
   }
 
+  // A request for a block changes nothing, so a copy of one can be answered.
+  claim if request.question is :block(_, _) { saved_state.Database.change never called }
+
   // It's given no key and can't get one, so no answer can give a key away.
   claim never uses keys
 

@@ -1,4 +1,5 @@
 // Someone with no key records a device's datagrams, and sends them again.
+import tasks
 import server/scenarios { move_clock, start, wait }
 import /share/wire { Question, Reply, Request }
 import ./scene { counts, exchange, lamp, start_rollout, v1, v2, with_server }
@@ -95,4 +96,60 @@ test "whatever its answer was, a copy of a datagram changes nothing" (steps: [St
       expect counts("lamp") == before
     }
   })
+}
+
+test "a copy's reply never takes the place of the answer, though it would be quicker" {
+  with_server(() => {
+    start_rollout("", admitted: 1)
+    install = prepare(:install(v2))
+    scenarios.set_disk_fault(:slow(1s))
+    replies = simulate(
+      only: [],
+      () => tasks.map([home(), "elsewhere"], socket => exchange(socket, install)),
+    )
+    expect replies == [some(:permitted), none] or replies is [none, some(:retry(_))]
+  })
+}
+
+test "devices that count their nonces from the same start aren't taken for each other" {
+  with_server(() => {
+    start_rollout("", admitted: 0)
+    check = Request { ..prepare(:check(v1)), nonce: 1 }
+    for request in [check, Request { ..check, serial: "2" }] {
+      expect exchange(home(), request) is some(:offer(_, _))
+    }
+  })
+}
+
+test "a device that uses up its allowance needs a new pass, and no other device does" {
+  with_server(() => {
+    start_rollout("", admitted: 1)
+    failure = prepare(:report(v2, :failed))
+    expect exchange(home(), failure) == :refused(:not_permitted)
+    neighbor = Request { ..prepare(:check(v1)), serial: "2" }
+
+    // Its first check and its failure have taken two of the 1,024.
+    for nonce in u64(0)..1_022 {
+      check = Request { ..failure, nonce, question: :check(v2) }
+      expect exchange(home(), check) == :refused(:nothing_newer)
+    }
+
+    lamp(1).install()
+    expect exchange(home(), failure) is some(:retry(_))
+    expect exchange(home(), Request { ..failure, question: :block(v2, 0) }) is some(:block(_))
+    expect exchange(home(), neighbor) is some(:offer(_, _))
+    expect counts("lamp") == "open wave=1 places=20 downloading=1 installing=1"
+  })
+}
+
+// Each step is a new datagram from one of five devices, whose pass may be a few stamps old.
+test "a small memory takes no copy for new, and refuses no new pass" (steps: List<(u8, u8)>) {
+  var memory = Memory(capacity: 4, allowance: 3), sent = List<(DatagramId, Int)>()
+  for number, (device, age) in steps {
+    datagram = (u32(device % 5), u32(number))
+    stamp = memory.latest_stamp() - age % 3
+    expect memory.judge(datagram, stamp) is :fresh or age % 3 > 0
+    sent.push((datagram, stamp))
+    for (earlier, its_stamp) in sent { expect memory.judge(earlier, its_stamp) is not :fresh }
+  }
 }

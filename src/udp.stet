@@ -3,10 +3,11 @@ import keys
 import net
 import sha256
 import tasks
-import /share/wire { Reply, Request }
+import /share/wire { DeviceKey, Reply, Request }
 import ./answers
 import ./fleet
 import ./images { Damaged }
+import ./replays { DatagramId, Memory, Replays, Verdict }
 
 data Datagram { sender: net.Peer, bytes: List<u8> }
 
@@ -16,12 +17,15 @@ pub fn serve(socket: net.Socket, fleet_key: keys.Key, data: Path, damaged: Damag
   claim never uses answers.answer except [reply_to]
   claim never uses Udp except [next_datagram, respond]
 
+  // A restart forgets every datagram, so it has to end every pass too.
   pass_key = Random.bytes(32)
-  tasks.workers<Datagram>(
-    limits: tasks.request_limits,
-    () => next_datagram(socket),
-    datagram => respond(socket, datagram, fleet_key, pass_key, data, damaged),
-  )
+  with Replays = Memory() {
+    tasks.workers<Datagram>(
+      limits: tasks.request_limits,
+      () => next_datagram(socket),
+      datagram => respond(socket, datagram, fleet_key, pass_key, data, damaged),
+    )
+  }
 }
 
 fn next_datagram(socket: net.Socket) -> tasks.Next<Datagram> {
@@ -68,6 +72,17 @@ fn reply_to(
     is_from_device(datagram, request) and pass_for(datagram.sender) returned request.pass
   }
 
+  // The harm: a copy speaks for the device. So whatever could change anything is judged before it
+  // gets even a retry, and is only acted on if it's fresh.
+  claim before answers.answer(request, _, _) {
+    request.question is :block(_, _) or judge(datagram.bytes) returned :fresh
+  }
+
+  claim if result is not none {
+    judge(datagram.bytes) called
+      or any wire.decode_request(_) returned some(request) { request.question is :block(_, _) }
+  }
+
   // Nobody else gets a reply, and what's sent is that request's answer or else a retry.
   claim if result is some(sent) {
     any wire.decode_request(_) returned some(request) { is_from_device(datagram, request) }
@@ -86,11 +101,23 @@ fn reply_to(
   }
 
   if not wire.is_signed(datagram.bytes, key) { return none }
-  pass = pass_for(datagram.sender, pass_key)
-  reply: Reply = if request.pass == pass {
+  stamp = stamp_in(request.pass, Replays.latest_stamp())
+
+  // A block changes nothing, so downloads take none of the memory.
+  verdict: Verdict = if request.question is :block(_, _) {
+    :fresh
+  } else {
+    judge(datagram.bytes, key, stamp)
+  }
+
+  // A retry could overtake the first copy's answer, and the device would then never hear that.
+  if verdict is :repeated { return none }
+
+  reply: Reply = if verdict is :fresh
+      and request.pass == pass_for(datagram.sender, stamp, pass_key) {
     answers.answer(request, data, damaged)
   } else {
-    :retry(pass)
+    :retry(pass_for(datagram.sender, Replays.latest_stamp(), pass_key))
   }
 
   wire.encode_reply(reply, datagram.bytes, key)
@@ -105,10 +132,31 @@ spec fn is_from_device(datagram: Datagram, request: Request) -> Bool {
     }
 }
 
+fn judge(signed: [u8], key: DeviceKey, stamp: Int) -> Verdict {
+  claim Replays.judge(_, stamp) returned result
+
+  device = key.be32(0) else panic("a key has 32 bytes")
+  tag = signed.be32(signed.size - 4) else panic("a signed datagram ends with its tag")
+  Replays.judge((device, tag), stamp)
+}
+
+// A pass is 40 bits of a hash, and then the last 24 of its stamp.
+const stamp_span = 1 << 24
+
 // Only someone who receives at an address can know its pass. Without that test, a small request
 // with a forged sender would have a large block sent to a stranger.
-fn pass_for(sender: net.Peer, pass_key: [u8]) -> u64 {
+fn pass_for(sender: net.Peer, stamp: Int, pass_key: [u8]) -> u64 {
   address = sender.endpoint() else panic("a UDP sender has an address")
   hour = Clock.now().seconds() / 3_600
-  sha256.hmac_bytes(pass_key, "{address} {hour}").be64(0) else panic("a hash has 32 bytes")
+  hash = sha256.hmac_bytes(pass_key, "{address} {hour} {stamp}").be64(0)
+    else panic("a hash has 32 bytes")
+  hash - hash % stamp_span + u64(stamp.floor_mod(stamp_span))
+}
+
+// Returns the newest stamp that ends as the pass does. A pass that had an older one fails its hash.
+fn stamp_in(pass: u64, latest: Int) -> Int {
+  claim latest - stamp_span < result <= latest
+  claim result.floor_mod(stamp_span) == pass % stamp_span
+
+  latest - (latest - Int(pass % stamp_span)).floor_mod(stamp_span)
 }

@@ -10,7 +10,7 @@ PORT = int(os.environ["PORT"])
 FLEET_KEY, TOKEN = os.urandom(16).hex(), os.urandom(16).hex()
 CHECK, BLOCK, INSTALL, SUCCEEDED, FAILED = range(1, 6)
 OFFER, PERMITTED, RECORDED, RETRY = b"\1", b"\3", b"\4", b"\6"
-WAVE_FULL, HALTED = b"\5\2", b"\5\3"
+NOTHING_NEWER, WAVE_FULL, HALTED, NOT_PERMITTED = b"\5\1", b"\5\2", b"\5\3", b"\5\7"
 V1, V2 = struct.pack(">3H", 1, 0, 0), struct.pack(">3H", 2, 0, 0)
 IMAGE = os.urandom(1500)
 
@@ -57,6 +57,12 @@ def device(outcome):
         assert (yield outcome, V2) == RECORDED
 
 
+def asking(kind, version, *replies):
+    """Yields one request, whose reply has to start as one of these does."""
+    reply = yield kind, version
+    assert reply.startswith(replies), reply
+
+
 class Caller:
     """A socket that plays one device after another. It ignores a tenth of the replies."""
 
@@ -66,11 +72,11 @@ class Caller:
         self.socket.settimeout(2)
         self.address_pass, self.steps = bytes(8), None
 
-    def begin(self, model, serial, outcome):
+    def begin(self, model, serial, steps):
         identity = f"device {{{len(model)}:{model}}} {{{len(serial)}:{serial}}}"
         self.key = sign(FLEET_KEY.encode(), identity.encode())
         self.names = b"".join(bytes([len(name)]) + name.encode() for name in (model, serial))
-        self.steps = device(outcome)
+        self.steps = steps
         self.question = next(self.steps)
 
     def send(self):
@@ -96,6 +102,15 @@ class Caller:
             except StopIteration:
                 self.steps = None
 
+    def ask(self, model, serial, steps):
+        self.begin(model, serial, steps)
+        for _ in range(40):
+            self.send()
+            self.receive()
+            if not self.steps:
+                return
+        assert False, "the device is shut out"
+
 
 def run_fleet(devices):
     waiting, callers = collections.deque(devices), [Caller() for _ in range(100)]
@@ -118,10 +133,10 @@ def check_three_models():
     for model, options in [("lamp", ""), ("plug", ""), ("lock", "silence=1s")]:
         assert command(f"PUBLISH {model} 2.0.0 small.bin {options}") == ["OK"]
 
-    run_fleet((model, str(serial), outcome) for serial in range(200)
+    run_fleet((model, str(serial), device(outcome)) for serial in range(200)
               for model, outcome in [("plug", FAILED), ("lock", None)])
     started = time.monotonic()
-    run_fleet(("lamp", str(serial), SUCCEEDED) for serial in range(DEVICES))
+    run_fleet(("lamp", str(serial), device(SUCCEEDED)) for serial in range(DEVICES))
     print(f"{DEVICES} devices updated in {time.monotonic() - started:.1f} s")
 
     phase, lamps = status("lamp")
@@ -129,6 +144,26 @@ def check_three_models():
     for model, standing in [("plug", "failed"), ("lock", "silent")]:
         phase, counts = status(model)
         assert phase == "halted" and counts["places"] == 20 and 3 <= counts[standing] <= 20, counts
+
+
+def flood(model, count):
+    """Has that many devices check, to fill the server's memory of datagrams."""
+    run_fleet((model, str(serial), asking(CHECK, V2, NOTHING_NEWER)) for serial in range(count))
+
+
+def check_replay_after_flood():
+    assert command("PUBLISH bell 2.0.0 small.bin first=1") == ["OK"]
+    caller = Caller()
+    caller.ask("bell", "a", asking(FAILED, V2, NOT_PERMITTED))
+    failure = caller.request
+    caller.ask("bell", "a", device(SUCCEEDED))
+    flood("bell", 70_000)
+
+    caller.socket.send(failure)
+    assert caller.socket.recv(2000)[2:3] == RETRY
+    caller.ask("bell", "b", device(SUCCEEDED))
+    phase, counts = status("bell")
+    assert (phase, counts["succeeded"], counts["failed"]) == ("open", 2, 0), counts
 
 
 def check_largest_image():
@@ -160,6 +195,7 @@ os.mkdir("images")
 server = start_server()
 try:
     check_three_models()
+    check_replay_after_flood()
     check_largest_image()
 
     history, lamps = command("HISTORY plug 2.0.0"), status("lamp")
