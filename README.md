@@ -89,6 +89,7 @@ Once the server has answered a datagram, a copy of it changes nothing, even afte
 
 **Of the rest:**
 - The server doesn't listen or keep time unless the saved fingerprint is its own key's. That a mistyped key has another fingerprint is only tested.
+- A report, a HALT, a tick and a missed deadline each ask the store for its reserve. That they then go on when memory is nearly full is only tested.
 - A check, a command, a tick or a missed deadline never counts as a device's report, or gives it permission.
 - The search for overdue devices misses none, and a tick that doesn't fail goes on until none is left. Each then counts as silent, or loses its place if it never asked to install.
 - The console runs commands only for an operator whose token was accepted, and tells anyone else just `ERR denied`. PUBLISH and HALT succeed only once they're saved, and change only the model that they name. When HALT succeeds, that model is halted.
@@ -97,7 +98,6 @@ Once the server has answered a datagram, a copy of it changes nothing, even afte
 
 ### Where the proofs stop
 - They take the libraries' word for the store, the disk, the token check and random numbers. Those about a file's bytes assume that no other program changes it meanwhile.
-- Nothing proves or tests that halts, reports and ticks go on when memory is nearly full.
 - They're about calls that return, and don't rule out a panic. Each "exactly when" is proved of the rule in src/state.stet. That a good request gets as far as its rule, and is answered, is only tested.
 - Those about every change start from an empty data folder, and say nothing of one that was edited by hand. The rules that src/state_rules.stet names are also checked at run time, on the rows that a change touches.
 
@@ -110,7 +110,7 @@ Once the server has answered a datagram, a copy of it changes nothing, even afte
 - That a published image is the operator's file, that a download resumes, and that two runs of the client keep out of each other's way.
 - That no key or token reaches the log or the disk, and no token a reply.
 
-The tests also compare the rules with a plain model. test/fleet.py runs the built server with 5,000 devices that lose replies, and the largest image.
+The tests also compare the rules with a plain model. test/fleet.py runs the built server with 5,000 devices that lose replies, a flood of datagrams, the largest image, and memory that's nearly full.
 
 ## What it leaves out
 - Datagrams are signed but not encrypted, and one device's key can't be revoked.

@@ -119,7 +119,10 @@ fn try_to_answer(request: Request, data: Path, damaged: Damaged) -> Reply {
 
         claim state.differs_only_in_install(old state, (model, version, serial))
 
-        tx.allow_when_full()  // A full disk mustn't put off a halt.
+        // A shortage of memory or disk mustn't put off a halt.
+        claim if succeeds { saved_state.Tx.allow_when_full called }
+
+        tx.allow_when_full()
         state.report((model, version, serial), outcome, tx.now)
       })
 

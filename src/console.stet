@@ -123,6 +123,7 @@ fn run(
         claim if succeeds { state.rollouts.row((model, version))?.phase == some(:halted) }
         claim if succeeds { state.is_halted(model) }
         claim state.differs_only_in_model(old state, model) and state.has_same_installs(old state)
+        claim if succeeds { saved_state.Tx.allow_when_full called }
 
         tx.allow_when_full()
         state.halt((model, version), operator, tx.now)

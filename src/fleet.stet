@@ -29,7 +29,10 @@ pub fn own_folder(fleet_key: keys.Key) {
   fingerprint = fingerprint_of(fleet_key)
   if database.state().fingerprint is none {
     database.change(rules.no_caller(), (state, tx) => {
-      tx.allow_when_full()  // A server that can't start can't halt anything.
+      // A server that can't start can't halt anything.
+      claim saved_state.Tx.allow_when_full called
+
+      tx.allow_when_full()
       state.adopt(fingerprint)
     })
   }

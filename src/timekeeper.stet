@@ -5,6 +5,7 @@
 // would count as silent, and a halt can't be undone.
 import tasks
 import server/rules
+import server/saved_state
 import ./state { database, State }
 
 // Changes that are made together share their waits for the disk.
@@ -30,7 +31,10 @@ fn tick() {
   database.change(rules.no_caller(), (state, tx) => {
     claim state.has_same_installs(old state)
 
-    tx.allow_when_full()  // A full disk mustn't put off a halt.
+    // A shortage of memory or disk mustn't put off a halt.
+    claim saved_state.Tx.allow_when_full called
+
+    tx.allow_when_full()
     state.tick()
   })
 
@@ -39,6 +43,7 @@ fn tick() {
     if overdue.is_empty() { return }
     _ = tasks.map(overdue, key => database.change(rules.no_caller(), (state, tx) => {
       claim state.differs_only_in_install(old state, key)
+      claim saved_state.Tx.allow_when_full called
 
       // The harm: silence passes for a report, or for a request to install.
       claim state.installs.row(key) == (old state).installs.row(key)

@@ -11,15 +11,16 @@ FLEET_KEY, TOKEN = os.urandom(16).hex(), os.urandom(16).hex()
 CHECK, BLOCK, INSTALL, SUCCEEDED, FAILED = range(1, 6)
 OFFER, PERMITTED, RECORDED, RETRY = b"\1", b"\3", b"\4", b"\6"
 NOTHING_NEWER, WAVE_FULL, HALTED, NOT_PERMITTED = b"\5\1", b"\5\2", b"\5\3", b"\5\7"
+BUSY = b"\5\x09"
 V1, V2 = struct.pack(">3H", 1, 0, 0), struct.pack(">3H", 2, 0, 0)
 IMAGE = os.urandom(1500)
 
 
-def start_server():
+def start_server(data="data", **settings):
     server = subprocess.Popen(
         [os.environ["PROGRAM"], "--listen", f"127.0.0.1:{PORT}", "--console", str(PORT),
-         "--images", "images", "--data", "data"],
-        env={**os.environ, "FLEET_KEY": FLEET_KEY, "OPERATORS": f"ann:{TOKEN}"},
+         "--images", "images", "--data", data],
+        env={**os.environ, "FLEET_KEY": FLEET_KEY, "OPERATORS": f"ann:{TOKEN}", **settings},
         stdout=subprocess.PIPE)
     assert server.stdout.readline().startswith(b"ready")
     return server
@@ -191,6 +192,39 @@ def check_largest_image():
     assert command("PUBLISH hub 3.0.0 large.bin")[0].startswith("ERR size ")
 
 
+def check_halts_when_memory_is_full():
+    crowd = "m" * 64
+    for model, options in [("fails", "first=1"), ("quiet", "first=1 silence=5s"), ("hand", ""),
+                           (crowd, "first=1000000")]:
+        assert command(f"PUBLISH {model} 2.0.0 small.bin {options}") == ["OK"]
+    caller, refused = Caller(), []
+    caller.ask("fails", "a", device(None))
+    caller.ask("quiet", "a", asking(CHECK, V1, OFFER))
+
+    def take_place():
+        if (yield CHECK, V1) == BUSY:
+            refused.append(True)
+
+    for first in range(0, 200_000, 500):
+        run_fleet((crowd, f"{serial:064}", take_place()) for serial in range(first, first + 500))
+        if refused:
+            break
+    assert refused, "memory never ran short"
+    print(f"memory ran short after {status(crowd)[1]['downloading']} devices")
+
+    # The memory of datagrams mustn't need any more room, however it's filled.
+    flood("hand", 70_000)
+    run_fleet(("hand", "a", asking(CHECK, V2, NOTHING_NEWER)) for _ in range(3_000))
+
+    caller.ask("quiet", "a", asking(INSTALL, V2, PERMITTED))
+    caller.ask("fails", "a", asking(FAILED, V2, RECORDED))
+    assert command("HALT hand 2.0.0") == ["OK"]
+    time.sleep(7)
+    for model, failed, silent in [("fails", 1, 0), ("quiet", 0, 1), ("hand", 0, 0)]:
+        phase, counts = status(model)
+        assert (phase, counts["failed"], counts["silent"]) == ("halted", failed, silent), counts
+
+
 os.mkdir("images")
 server = start_server()
 try:
@@ -206,5 +240,8 @@ try:
 
     server.terminate()
     assert server.wait(10) == 0
+
+    server = start_server("crowded", STET_MEMORY="24M")
+    check_halts_when_memory_is_full()
 finally:
     server.kill()
