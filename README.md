@@ -65,7 +65,7 @@ It listens on 127.0.0.1, and the first line has to be `AUTH token`. A reply is `
 At each start, the server checks every open release's copy in the data folder. If one is missing, unreadable or changed, it logs the model, the version and the file to restore. While that release is open, its STATUS line ends with ` image=damaged`, and devices get `busy` in place of an offer or a block, and take no place. Installs, reports and deadlines go on. Restore the file and restart, or publish a newer version. Damage that comes later is only found at the next start.
 
 ## Replayed datagrams
-Once the server has answered a datagram, a copy of it changes nothing, even after a restart. It remembers up to 65,536 datagrams, apart from requests for blocks, and only forgets one when it ends the pass that it came with. A device that sends 1,024 ends only its own passes. When the memory is full, every device needs a new pass, which costs it one `retry`. Downloads go on with their old ones.
+Once the server has answered a datagram, a copy of it changes nothing, even after a restart. It remembers up to 65,536 datagrams in under 2 MB, apart from requests for blocks, and only forgets one when it ends the pass that it came with. When that memory fills, it looks for a device that's flooding it, and ends just that one's passes. Otherwise every device needs a new pass, which costs it one `retry`. Downloads go on with their old ones.
 
 ## What's proved
 **Of every change that the server saves,** including any that's added later:
@@ -115,7 +115,7 @@ The tests also compare the rules with a plain model. test/fleet.py runs the buil
 ## What it leaves out
 - Datagrams are signed but not encrypted, and one device's key can't be revoked.
 - A datagram that's held back, and first arrives late, is acted on while its pass lasts, and the device may not know. Someone who can drop a device's datagrams, or always get a copy in first from another address, can still keep it from being heard.
-- A flood from 64 or more devices' keys can fill the memory of datagrams again and again. A device is then only heard if its round trip takes less time than 65,536 requests do.
+- A flood under dozens of devices' keys can end every pass again and again. A device is then only heard if its round trip takes less time than 65,536 requests do.
 - PUBLISH holds the whole image in memory. If that doesn't fit, it ends the connection with no reply.
 - A backup needs the data folder's images/ as well as the store, or the server has no blocks to send.
 - The client asks for one block at a time, and asks again after half a second. So a link that's slower than that carries each block three times or more.

@@ -121,30 +121,31 @@ test "devices that count their nonces from the same start aren't taken for each 
   })
 }
 
-test "a device that uses up its allowance needs a new pass, and no other device does" {
-  with_server(() => {
-    start_rollout("", admitted: 1)
-    failure = prepare(:report(v2, :failed))
-    expect exchange(home(), failure) == :refused(:not_permitted)
-    neighbor = Request { ..prepare(:check(v1)), serial: "2" }
+test "a flood ends only its sender's passes, however long it lasts" {
+  var memory = Memory(capacity: 256)
+  for number in u32(0)..20_000 {
+    expect memory.judge((0, number), memory.latest_stamp()) is :fresh
+  }
 
-    // Its first check and its failure have taken two of the 1,024.
-    for nonce in u64(0)..1_022 {
-      check = Request { ..failure, nonce, question: :check(v2) }
-      expect exchange(home(), check) == :refused(:nothing_newer)
-    }
-
-    lamp(1).install()
-    expect exchange(home(), failure) is some(:retry(_))
-    expect exchange(home(), Request { ..failure, question: :block(v2, 0) }) is some(:block(_))
-    expect exchange(home(), neighbor) is some(:offer(_, _))
-    expect counts("lamp") == "open wave=1 places=20 downloading=1 installing=1"
-  })
+  expect memory.judge((0, 0), 1) is :stale and memory.judge((1, 0), 1) is :fresh
 }
 
-// Each step is a new datagram from one of five devices, whose pass may be a few stamps old.
+test "a memory that 64 devices have filled ends only one's passes" {
+  var memory = Memory(capacity: 256)
+  for number in u32(0)..256 { expect memory.judge((number % 64, number), 1) is :fresh }
+  expect List.filled_by(64, device => memory.is_retired(u32(device), 1)).count(it => it) == 1
+}
+
+test "a memory that many devices have filled ends every pass, and takes new ones" {
+  var memory = Memory(capacity: 256)
+  for device in u32(0)..256 { expect memory.judge((device, 0), 1) is :fresh }
+  expect memory.judge((each(0, 255, 256), 0), 1) is :stale
+  expect memory.judge((0, 1), memory.latest_stamp()) is :fresh
+}
+
+// Each step is a new datagram, whose pass may be a few stamps old.
 test "a small memory takes no copy for new, and refuses no new pass" (steps: List<(u8, u8)>) {
-  var memory = Memory(capacity: 4, allowance: 3), sent = List<(DatagramId, Int)>()
+  var memory = Memory(capacity: 3), sent = List<(DatagramId, Int)>()
   for number, (device, age) in steps {
     datagram = (u32(device % 5), u32(number))
     stamp = memory.latest_stamp() - age % 3

@@ -70,7 +70,6 @@ class Caller:
     def __init__(self):
         self.socket = socket.socket(socket.AF_INET, socket.SOCK_DGRAM)
         self.socket.connect(("127.0.0.1", PORT))
-        self.socket.settimeout(2)
         self.address_pass, self.steps = bytes(8), None
 
     def begin(self, model, serial, steps):
@@ -80,14 +79,19 @@ class Caller:
         self.steps = steps
         self.question = next(self.steps)
 
-    def send(self):
-        kind, rest = self.question
+    def datagram(self, kind, rest):
         body = b"FQ" + os.urandom(8) + self.address_pass + self.names + bytes([kind]) + rest
-        self.request = body + sign(self.key, body)
+        return body + sign(self.key, body)
+
+    def send(self):
+        self.request = self.datagram(*self.question)
         self.socket.send(self.request)
+        self.sent_at = time.monotonic()
 
     def receive(self):
+        """Waits until 2 s after the send, so callers whose requests were dropped wait together."""
         while True:
+            self.socket.settimeout(max(self.sent_at + 2 - time.monotonic(), 0.001))
             try:
                 datagram = self.socket.recv(2000)
             except socket.timeout:
@@ -129,8 +133,6 @@ def run_fleet(devices):
 
 
 def check_three_models():
-    with open("images/small.bin", "wb") as file:
-        file.write(IMAGE)
     for model, options in [("lamp", ""), ("plug", ""), ("lock", "silence=1s")]:
         assert command(f"PUBLISH {model} 2.0.0 small.bin {options}") == ["OK"]
 
@@ -147,21 +149,39 @@ def check_three_models():
         assert phase == "halted" and counts["places"] == 20 and 3 <= counts[standing] <= 20, counts
 
 
-def flood(model, count):
-    """Has that many devices check, to fill the server's memory of datagrams."""
-    run_fleet((model, str(serial), asking(CHECK, V2, NOTHING_NEWER)) for serial in range(count))
+def flood(model, devices):
+    """Sends more checks than the server's memory of datagrams holds, from that many devices."""
+    run_fleet((model, f"flood-{number % devices}", asking(CHECK, V2, NOTHING_NEWER))
+              for number in range(66_000))
 
 
-def check_replay_after_flood():
+def check_floods():
     assert command("PUBLISH bell 2.0.0 small.bin first=1") == ["OK"]
-    caller = Caller()
+    caller, hour = Caller(), time.time() // 3600
+
+    def reply_to(datagram):
+        caller.socket.settimeout(10)
+        caller.socket.send(datagram)
+        return caller.socket.recv(2000)[2:-32]
+
+    def expect_pass_to_last(kind, rest, expected):
+        reply = reply_to(caller.datagram(kind, rest))
+        assert reply == expected or time.time() // 3600 != hour, reply  # Passes end on the hour.
+
+    # One device's flood ends no other's pass.
+    caller.begin("bell", "a", device(None))
+    caller.address_pass = reply_to(caller.datagram(CHECK, V2))[1:]
+    flood("bell", 1)
+    expect_pass_to_last(CHECK, V2, NOTHING_NEWER)
+
+    # A whole fleet's interrupts no download, and lets no copy through.
     caller.ask("bell", "a", asking(FAILED, V2, NOT_PERMITTED))
     failure = caller.request
     caller.ask("bell", "a", device(SUCCEEDED))
-    flood("bell", 70_000)
-
-    caller.socket.send(failure)
-    assert caller.socket.recv(2000)[2:3] == RETRY
+    caller.ask("bell", "b", asking(CHECK, V1, OFFER))
+    flood("bell", 66_000)
+    expect_pass_to_last(BLOCK, V2 + bytes(4), b"\2" + IMAGE[:1024])
+    assert reply_to(failure)[:1] == RETRY
     caller.ask("bell", "b", device(SUCCEEDED))
     phase, counts = status("bell")
     assert (phase, counts["succeeded"], counts["failed"]) == ("open", 2, 0), counts
@@ -212,9 +232,8 @@ def check_halts_when_memory_is_full():
     assert refused, "memory never ran short"
     print(f"memory ran short after {status(crowd)[1]['downloading']} devices")
 
-    # The memory of datagrams mustn't need any more room, however it's filled.
-    flood("hand", 70_000)
-    run_fleet(("hand", "a", asking(CHECK, V2, NOTHING_NEWER)) for _ in range(3_000))
+    # The memory of datagrams mustn't need any more room as it fills.
+    flood("hand", 1)
 
     caller.ask("quiet", "a", asking(INSTALL, V2, PERMITTED))
     caller.ask("fails", "a", asking(FAILED, V2, RECORDED))
@@ -226,10 +245,12 @@ def check_halts_when_memory_is_full():
 
 
 os.mkdir("images")
+with open("images/small.bin", "wb") as small:
+    small.write(IMAGE)
 server = start_server()
 try:
+    check_floods()
     check_three_models()
-    check_replay_after_flood()
     check_largest_image()
 
     history, lamps = command("HISTORY plug 2.0.0"), status("lamp")
