@@ -110,7 +110,7 @@ Once the server has answered a datagram, a copy of it changes nothing, even afte
 - That a published image is the operator's file, that a download resumes, and that two runs of the client keep out of each other's way.
 - That no key or token reaches the log or the disk, and no token a reply.
 
-The tests also compare the rules with a plain model. test/fleet.py runs the built server with 5,000 devices that lose replies, a flood of datagrams, the largest image, and memory that's nearly full.
+The tests also compare the rules with a plain model. test/fleet.py runs the built server with 5,000 devices that lose replies, and the largest image. test/overload.py floods it with datagrams, and fills its memory.
 
 ## What it leaves out
 - Datagrams are signed but not encrypted, and one device's key can't be revoked.
