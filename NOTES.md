@@ -1,26 +1,9 @@
 # Notes
 
 ## Open questions
-SPEC.md is silent on these. Each has the answer that the program gives today.
-
-- **Who is in a wave?** The first devices to call, up to a number, and not a percentage of the
-  fleet. The server doesn't know the fleet's size, and a number bounds the damage exactly.
-- **How many successes are enough?** All of the wave's places, less the operator's tolerance for
-  failures. A device that hasn't reported yet never helps a wave to widen.
-- **Should each wave be judged alone?** No, earlier waves' successes count too. With `first=100
-  growth=2 tolerance=49` and a perfect first wave, the second widens on 2 successes and 90 failures.
-  With the defaults it needs 70 of its own 80. Judging waves alone would take counts for each.
-- **Can a halt be lifted?** No. The way forward is to publish a newer version for that model.
-- **May a model that's halted fall back on an older release?** No. Only a model's newest release
-  gives permission, so a halted model gets none at all.
-- **What if a device reports twice, and differently?** A failure replaces a success, and never the
-  reverse, so the order in which datagrams arrive doesn't matter.
-- **Can a device or an operator be anyone?** No. Made-up devices could widen or halt a release, so
-  each device signs with its own key, and operators sign in.
-- **What if an older folder's next start has a mistyped FLEET_KEY?** It takes that key, since it has
-  nothing to compare it with. That's the one exception to rule 8, and only a backup undoes it.
-- **Who removes an image from the device?** Whatever installs it. The client could, but the device
-  may want its last image to go back to.
+- **What if an older folder's next start has a mistyped FLEET_KEY?** It takes that key, as the owner
+  asked, since it has nothing to compare it with. That's the one exception to rule 8, and only a
+  backup undoes it.
 
 ## Rules that must always hold
 1. A wave widens only after enough devices have reported success, and no more devices get the
@@ -37,6 +20,17 @@ SPEC.md is silent on these. Each has the answer that the program gives today.
 9. The server never offers an image that it has found damaged.
 
 ## Other rules
+The owner has settled these:
+- A wave's places go to the first devices to call, and are a number, not a share of the fleet.
+- A wave needs successes from all of its places, less the tolerance. A device that hasn't reported
+  never helps it to widen.
+- Waves aren't judged alone, since the tolerance is of the whole release.
+- A halt is final, with no fallback to an older release. HALT of an older release is refused.
+- A failure replaces a success, and never the reverse.
+- Devices and operators need keys.
+- Whatever installs an image removes it from the device.
+
+These follow from how the server works:
 - Deadlines only count the time in which the server was running and could save, so they may come
   late but never early. A network outage that the server can't see does count as silence.
 - A permission that was saved just before a halt may arrive just after it. The halt's counts

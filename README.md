@@ -42,6 +42,8 @@ Each model has its own rollout, with its own waves and counts. The first devices
 - **It widens** when all but `tolerance` percent of its places have reported success. The places, which include those of earlier waves, are then multiplied by `growth`. By default that's 18 of 20, then 90 of 100, then 450 of 500, and so on.
 - **It halts** for good when over `tolerance` percent of the devices that have reported or gone silent are failed or silent. While those are fewer than `first`, it's a percentage of `first`, so by default the third failure halts.
 
+**The tolerance is of the whole release, so a later wave's own share of failures can be far higher,** most of all with a small growth and a large tolerance. With `first=100 growth=2 tolerance=49` and a perfect first wave, the second widens on 2 successes and 90 failures. With the defaults it needs 70 of its own 80.
+
 | Option | Default | |
 |-|-|-|
 | `first` | 20 | The places in the first wave |
