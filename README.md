@@ -67,7 +67,7 @@ It listens on 127.0.0.1, and the first line has to be `AUTH token`. A reply is `
 At each start, the server checks every open release's copy in the data folder. If one is missing, unreadable or changed, it logs the model, the version and the file to restore. While that release is open, its STATUS line ends with ` image=damaged`, and devices get `busy` in place of an offer or a block, and take no place. Installs, reports and deadlines go on. Restore the file and restart, or publish a newer version. Damage that comes later is only found at the next start.
 
 ## Replayed datagrams
-Once the server has answered a datagram, a copy of it changes nothing, even after a restart. It remembers up to 65,536 datagrams in under 2 MB, apart from requests for blocks, and only forgets one when it ends the pass that it came with. When that memory fills, it looks for a device that's flooding it, and ends just that one's passes. Otherwise every device needs a new pass, which costs it one `retry`. Downloads go on with their old ones.
+Once the server has answered a datagram, a copy of it changes nothing, even after a restart. It remembers up to 65,536 datagrams in about 2 MB, apart from requests for blocks, and only forgets one when it ends the pass that it came with. When that memory fills, it looks for a device that's flooding it, and ends just that one's passes. Otherwise every device needs a new pass, which costs it one `retry`. Downloads go on with their old ones.
 
 ## What's proved
 **Of every change that the server saves,** including any that's added later:
@@ -108,7 +108,7 @@ Once the server has answered a datagram, a copy of it changes nothing, even afte
 - That the clock ticks once a second, and stands still while the server is down.
 - How datagrams, keys, passes and console lines are encoded and read, which reason a refusal gives, and what STATUS and HISTORY show.
 - That a copy is looked up as the same datagram, and that a restart ends every pass.
-- That a start finds every open release whose copy is damaged.
+- That a start finds every open release whose copy is damaged, and that its findings are passed on to each request.
 - That a published image is the operator's file, that a download resumes, and that two runs of the client keep out of each other's way.
 - That no key or token reaches the log or the disk, and no token a reply.
 
