@@ -1,9 +1,7 @@
 # Notes
 
 ## Open questions
-- **What if an older folder's next start has a mistyped FLEET_KEY?** It takes that key, as the owner
-  asked, since it has nothing to compare it with. That's the one exception to rule 8, and only a
-  backup undoes it.
+None.
 
 ## Rules that must always hold
 1. A wave widens only after enough devices have reported success, and no more devices get the
@@ -18,6 +16,11 @@
    reply to it.
 8. A mistake in the fleet key never counts against a release.
 9. The server never offers an image that it has found damaged.
+10. A wave widens only after it has had enough successes throughout its whole soak, not counting
+    time paused.
+11. A paused release gives no new place or first permission, and never widens.
+12. A pause never costs a device its place or keeps it from being heard, and RESUME never lifts a
+    halt.
 
 ## Other rules
 The owner has settled these:
@@ -29,10 +32,18 @@ The owner has settled these:
 - A failure replaces a success, and never the reverse.
 - Devices and operators need keys.
 - Whatever installs an image removes it from the device.
+- An older folder takes the key of its next start, even a mistyped one. That's the one exception to
+  rule 8, and only a backup undoes it.
 
 These follow from how the server works:
-- Deadlines only count the time in which the server was running and could save, so they may come
-  late but never early. A network outage that the server can't see does count as silence.
+- Deadlines and soaks only count the time in which the server was running and could save, so they
+  may end late but never early. A network outage that the server can't see does count as silence.
+- Time is counted in whole seconds, and one in which a release was paused at all doesn't count
+  toward its soak or its download windows. So each pause can add up to two seconds to them.
+- If a paused release is halted or superseded, its download windows carry on from where they stood.
+- A check that a damaged release would answer with `busy` gets that while it's paused too, since it
+  wouldn't have taken a place.
+- RESUME works when memory is nearly full, since abandoned downloads hold theirs until it comes.
 - A permission that was saved just before a halt may arrive just after it. The halt's counts
   include that device.
 - Reports and silences are still counted after a rollout is halted or superseded, but decide nothing.
