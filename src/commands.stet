@@ -1,7 +1,7 @@
 // Parses an operator's line into a command. README.md lists them.
 import time
 import /share/names { Model, Serial, Version }
-import ./policy { FirstWave, Growth, Policy, Tolerance, Window }
+import ./policy { FirstWave, Growth, Policy, Soak, Tolerance, Window }
 import ./rejection { Rejection }
 
 pub type Command =
@@ -49,15 +49,18 @@ fn set_option(edit policy: Policy, option: Str) -> ()? {
     "tolerance" => policy.tolerance = try Tolerance.of(try value.parse_digits(10))
     "download" => policy.download = try parse_window(value)
     "silence" => policy.silence = try parse_window(value)
+    "soak" => policy.soak = try Soak.of(try parse_seconds(value))
     else => return none
   }
 
   some(())
 }
 
-fn parse_window(text: Str) -> Window? {
+fn parse_window(text: Str) -> Window? { Window.of(try parse_seconds(text)) }
+
+fn parse_seconds(text: Str) -> Int? {
   length = try time.parse_duration(text)
-  if length == Duration.from_seconds(length.seconds()) { Window.of(length.seconds()) } else { none }
+  if length == Duration.from_seconds(length.seconds()) { length.seconds() } else { none }
 }
 
 expect parse_window("1h30m") == 5_400
@@ -74,4 +77,14 @@ expect parse("PUBLISH lamp 1.0.0 a.bin tolerance=0 first=3") is :publish(_, _, _
 test "an option that's unknown or out of range is rejected" {
   option = each("first", "first=", "first=0", "growth=1", "tolerance=50", "tolerance=-1", "size=1")
   expect parse("PUBLISH lamp 1.0.0 a.bin {option}") fails :option
+}
+
+test "a soak is whole seconds, from none to a year" {
+  for (text, soak) in [("0s", 0), ("1h30m", 5_400), ("1y", 31_536_000)] {
+    expect parse_policy(["soak={text}"]).soak == soak
+  }
+
+  expect parse(
+    "PUBLISH lamp 1.0.0 a.bin soak={each("", "5", "-1s", "1500ms", "366d")}"
+  ) fails :option
 }

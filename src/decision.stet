@@ -8,6 +8,7 @@ pub type Action =
   | halted
   | halted_by(operator: Text)
   | superseded(by: Version)
+  | soaking
 
 // `wave` and `places` are those of the wave that was judged, and not of one that this opened.
 pub data Decision { at: Moment, action: Action, wave: Count, places: Count, counts: Counts }
@@ -19,5 +20,6 @@ pub fn Action.describe(self) -> Text {
     :halted => "halted by=counts"
     :halted_by(operator) => "halted by={operator}"
     :superseded(version) => "superseded by={version}"
+    :soaking => "soaking by=counts"
   }
 }

@@ -95,6 +95,16 @@ test "whatever fails, silence is counted in the end" {
   })
 }
 
+test "whatever fails, a soak ends in one widening" {
+  with_server(() => {
+    start_rollout("first=1 soak=2s", admitted: 0)
+    lamp(1).update(:succeeded)
+    simulate(() => wait(4s))
+    wait(10s)
+    expect counts("lamp") == "open wave=2 places=5 succeeded=1" and history("lamp 2.0.0").size == 3
+  })
+}
+
 test "a permission that can't be saved isn't given" {
   with_server(() => {
     start_rollout("", admitted: 1)

@@ -68,7 +68,7 @@ test "a damaged image is reported and held back, and the rest goes on" {
 
     for number in 1..=2 { expect lamp(number).ask(:check(v1)) == :refused(:busy) }
     expect lamp(1).ask(:block(v2, 0)) == :refused(:busy)
-    expect counts("lamp").contains(" downloading=1 ")
+    expect counts("lamp") == "open wave=1 places=2 downloading=1 image=damaged"
 
     // What wouldn't have got an offer or a block gets its usual answer.
     expect lamp(3).ask(:check(v2)) == :refused(:nothing_newer)

@@ -13,6 +13,7 @@ pub fn status(state: State, only: Model?, damaged: Damaged) -> List<Text> {
     is_marked = rollout.phase is :open and damaged.has((model, version))
     "{model} {version} {rollout.phase.name} "
       + figures(rollout.policy, rollout.wave, rollout.places, rollout.counts)
+      + (if rollout.soak_left(state.clock) is some(left) { " soak_left={left}s" } else { "" })
       + if is_marked { " image=damaged" } else { "" }
   })
 }

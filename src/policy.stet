@@ -12,12 +12,16 @@ pub type Tolerance = Int where 0 <= it <= 49
 // A time limit in seconds, of up to a year.
 pub type Window = Int where 1 <= it <= 365 * 86_400
 
+// A wait in seconds, of up to a year.
+pub type Soak = Int where 0 <= it <= 365 * 86_400
+
 pub data Policy {
   first: FirstWave = 20,      // The number of places in the first wave.
   growth: Growth = 5,         // Widening multiplies the places by this.
   tolerance: Tolerance = 10,  // The percentage of devices that may fail or go silent.
   download: Window = 3_600,   // How long a device keeps its place without asking to install.
   silence: Window = 1_800,    // How long it has to report, from its first permission.
+  soak: Soak = 0,             // How long a wave has to keep enough successes before it widens.
 }
 
 // Where a device has got to with one release.

@@ -1,5 +1,5 @@
 // A rollout is one release on one model. Other modules can't write its fields, so every count goes
-// through the methods here, which widen or halt it as soon as the counts call for that.
+// through the methods here, which soak, widen or halt it as soon as the counts call for that.
 import server/store
 import /share/names { Image }
 import ./policy { Count, Counts, Policy, Standing }
@@ -10,7 +10,7 @@ pub type Phase =
   | superseded  // A newer release was published for the model while this one was open.
 
 // What a device's new standing led to.
-pub type Verdict = widened | halted
+pub type Verdict = soaking | widened | halted
 
 pub type Rollout {
   pub readonly image: Image,
@@ -19,6 +19,7 @@ pub type Rollout {
   pub readonly wave: Count = 1,
   pub readonly places: Count,  // It includes those that were taken in earlier waves.
   pub readonly counts: Counts = Counts {},
+  pub readonly soak_end: Int? = none,  // By the State's clock.
 }
   // No more devices have the release than there are places.
   claim @counts.total() <= @places
@@ -27,8 +28,14 @@ pub type Rollout {
   // No decision is left waiting.
   claim if @phase is :open {
     @counts.failed + @counts.silent <= @policy.failures_allowed(@counts)
-      and @counts.succeeded < @policy.successes_needed(@places)
+      and (@policy.soak > 0 or @counts.succeeded < @policy.successes_needed(@places))
   }
+
+  // A wave soaks just while it has the successes that it needs.
+  claim (@soak_end is not none)
+    == (@phase is :open
+      and @policy.soak > 0
+      and @counts.succeeded >= @policy.successes_needed(@places))
 
 pub Rollout is store.Row
 
@@ -64,7 +71,7 @@ pub spec fn has_proved_itself(policy: Policy, counts: Counts, places: Int) -> Bo
 }
 
 // Moves one device from one count to another.
-pub fn Rollout.recount(edit self, from: Standing, to: Standing) -> Verdict? {
+pub fn Rollout.recount(edit self, from: Standing, to: Standing, clock: Int) -> Verdict? {
   require @counts.of(from) > 0
 
   spec was_open = old @phase is :open
@@ -75,11 +82,12 @@ pub fn Rollout.recount(edit self, from: Standing, to: Standing) -> Verdict? {
   claim (result == some(:halted)) == (was_open and is_failing(@policy, @counts))
   claim @phase == if result == some(:halted) { :halted } else { old @phase }
 
-  // It widens exactly when enough have succeeded.
+  // It widens exactly when enough have succeeded, unless it has to soak.
   claim (result == some(:widened))
-    == (was_open and has_proved_itself(@policy, @counts, old @places))
+    == (was_open and @policy.soak == 0 and has_proved_itself(@policy, @counts, old @places))
   claim @places == if result == some(:widened) { old @places * @policy.growth } else { old @places }
   claim @wave == if result == some(:widened) { old @wave + 1 } else { old @wave }
+  claim (result == some(:soaking)) == (old @soak_end is none and @soak_end is not none)
 
   // The harm: a wave never widens if devices that are still out could yet prove it bad, or if most
   // of it hasn't succeeded.
@@ -88,33 +96,66 @@ pub fn Rollout.recount(edit self, from: Standing, to: Standing) -> Verdict? {
       and @counts.succeeded * 2 > old @places
   }
 
-  @counts.add(from, -1)
-  @counts.add(to, 1)
-  if @phase is not :open { return none }
-
-  if @counts.failed + @counts.silent > @policy.failures_allowed(@counts) {
-    @phase = :halted
-    return :halted
+  var counts = @counts
+  counts.add(from, -1)
+  counts.add(to, 1)
+  verdict = @judge(counts)
+  match verdict {
+    some(:halted) => @halt()
+    some(:widened) => @widen()
+    some(:soaking) => @soak_end = clock + @policy.soak
+    none => if not @is_enough(counts) { @soak_end = none }
   }
 
-  if @counts.succeeded < @policy.successes_needed(@places) { return none }
-  @places *= @policy.growth
-  @wave += 1
-  :widened
+  @counts = counts
+  verdict
 }
 
-pub fn Rollout.halt(edit self) { @phase = :halted }
+// Returns what these new counts would call for.
+fn Rollout.judge(self, counts: Counts) -> Verdict? {
+  if @phase is not :open { return none }
+  if counts.failed + counts.silent > @policy.failures_allowed(counts) { return :halted }
+  if not @is_enough(counts) or @soak_end is not none { return none }
+  if @policy.soak > 0 { :soaking } else { :widened }
+}
+
+fn Rollout.is_enough(self, counts: Counts) -> Bool {
+  counts.succeeded >= @policy.successes_needed(@places)
+}
+
+// Returns the whole seconds that are left, which is 0 from the soak's end until the wave widens.
+pub fn Rollout.soak_left(self, clock: Int) -> Int? { max((try @soak_end) - clock, 0) }
+
+// Widens the wave if its soak is over, and returns whether it did. Like a deadline, the soak's end
+// has to be passed and not just reached.
+pub fn Rollout.end_soak(edit self, clock: Int) -> Bool {
+  is_over = @soak_end is some(end) and end < clock
+  if is_over { @widen() }
+  is_over
+}
+
+fn Rollout.widen(edit self) {
+  @places *= @policy.growth
+  @wave += 1
+  @soak_end = none
+}
+
+pub fn Rollout.halt(edit self) {
+  @phase = :halted
+  @soak_end = none
+}
 
 pub fn Rollout.supersede(edit self) {
   require @phase is :open
 
   @phase = :superseded
+  @soak_end = none
 }
 
-// A rollout never gets stuck: once all of a wave's devices have been heard of, it has either
-// widened or halted.
+// A rollout never gets stuck: once all of a wave's devices have been heard of, it has widened,
+// halted or begun to soak.
 pub proof fn a_finished_wave_is_decided(rollout: Rollout) {
-  claim if rollout.phase is :open {
+  claim if rollout.phase is :open and rollout.soak_end is none {
     rollout.counts.succeeded + rollout.counts.failed + rollout.counts.silent < rollout.places
   }
 }

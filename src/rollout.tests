@@ -9,7 +9,7 @@ fn Rollout.send_out(edit self, devices: Int, standing: Standing) -> List<Verdict
   var verdicts = List<Verdict>()
   for _ in 0..devices {
     @admit()
-    if @recount(:downloading, standing) is some(verdict) { verdicts.push(verdict) }
+    if @recount(:downloading, standing, clock: 0) is some(verdict) { verdicts.push(verdict) }
   }
 
   verdicts
@@ -50,7 +50,10 @@ test "late successes are counted after a halt, and don't lift it" {
   var rollout = ten_places()
   expect rollout.send_out(8, :succeeded).is_empty()
   expect rollout.send_out(2, :silent) == [:halted]
-  for _ in 0..2 { expect rollout.recount(:silent, :succeeded) is none }
+  for _ in 0..2 {
+    expect rollout.recount(:silent, :succeeded, clock: 0) is none
+  }
+
   expect rollout.phase is :halted and rollout.counts == Counts { succeeded: 10 }
 }
 

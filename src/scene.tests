@@ -1,7 +1,9 @@
 // Helpers for the tests that run the real main on a simulated network, disk and clock.
 import net
 import sha256
-import server/scenarios { close, udp_connect_to, write_bytes }
+import server/scenarios {
+  close, kill, move_clock, set_disk_fault, start, udp_connect_to, wait, write_bytes,
+}
 import /share/names { Model, Serial, Version }
 import /share/wire { Outcome, Question, Reply, Request }
 import ./device/main as device
@@ -64,11 +66,21 @@ pub fn history(release: Str) -> List<Text> {
   })
 }
 
-// Returns the phase and the counts of a model's newest rollout, without those that are 0.
+// Returns what each of a rollout's decisions was, who made it and its wave.
+pub fn decisions(release: Str) -> List<Text> {
+  history(release).map(line => line.words().list()[..3].join(" "))
+}
+
+// Returns the status of a model's newest rollout, without the counts that are 0 or the marks that
+// they're judged by.
 pub fn counts(model: Str) -> Text {
   listing = command("STATUS {model}")
   words = (listing.lines().last() else "").words().list()
-  words[2..words.size - 2].filter(word => not word.ends_with("=0")).join(" ")
+  words[2..]
+    .filter(
+      word => word.cut('=') is not ("successes_needed" | "failures_allowed", _) | (_, some("0"))
+    )
+    .join(" ")
 }
 
 pub data Device { model: Model, serial: Serial }
@@ -114,4 +126,23 @@ pub fn Device.update(self, outcome: Outcome) {
   expect @ask(:check(v1)) is some(:offer(_, _))
   @install()
   @report(outcome)
+}
+
+// Ways for a minute or more to go by that the server mustn't count.
+pub type Trouble = outage | date_jumps | disk_fails
+
+pub fn suffer(trouble: Trouble) {
+  match trouble {
+    :outage => {
+      kill()
+      wait(2h)
+      start([])
+    }
+    :date_jumps => move_clock(2h)
+    :disk_fails => {
+      set_disk_fault(:error)
+      wait(1m)
+      set_disk_fault(:ok)
+    }
+  }
 }

@@ -1,5 +1,5 @@
 // Devices that stop calling.
-import server/scenarios { kill, move_clock, set_disk_fault, start, wait }
+import server/scenarios { wait }
 import /share/wire { Outcome }
 import ./scene { command, counts, Device, history, lamp, start_rollout, v1, v2, with_server }
 
@@ -83,27 +83,12 @@ test "a download that's abandoned frees its place, and isn't held against the re
   })
 }
 
-type Trouble = outage | date_jumps | disk_fails
-
 test "the server's own trouble isn't taken for a device's silence" {
   with_server(() => {
     start_rollout("first=1 silence=30s", admitted: 1)
     lamp(1).install()
     wait(10s)
-    match each(Trouble.all) {
-      :outage => {
-        kill()
-        wait(2h)
-        start([])
-      }
-      :date_jumps => move_clock(2h)
-      :disk_fails => {
-        set_disk_fault(:error)
-        wait(1m)
-        set_disk_fault(:ok)
-      }
-    }
-
+    scene.suffer(each(scene.Trouble.all))
     wait(10s)
     expect counts("lamp") == "open wave=1 places=1 installing=1"
 

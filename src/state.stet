@@ -32,9 +32,18 @@ pub InstallIndexes is store.Indexes<InstallKey, Install> {
   }
 }
 
+pub data RolloutIndexes { soak_end: store.Index<Int> }
+
+pub RolloutIndexes is store.Indexes<RolloutKey, Rollout> {
+  fn add_keys(edit self, _key: RolloutKey, rollout: Rollout) {
+    if rollout.soak_end is some(end) { @soak_end.add(end) }
+  }
+}
+
 pub type State {
   pub readonly clock: Int = 0,  // In seconds. timekeeper.stet says why it isn't the date.
-  pub readonly rollouts: store.Table<RolloutKey, Rollout> = store.Table(),
+  pub readonly rollouts: store.Table<RolloutKey, Rollout, store.InMemory, RolloutIndexes> =
+    store.Table(),
   pub readonly installs: store.Table<InstallKey, Install, store.InMemory, InstallIndexes> =
     store.Table(),
 
@@ -338,12 +347,17 @@ pub fn State.report(edit self, key: InstallKey, outcome: Outcome, now: Moment) f
 // ## What time does
 
 pub fn State.has_deadlines(self) -> Bool {
-  // The clock runs whenever a device is being waited for.
+  // The clock runs whenever a device or a soak is being waited for.
   claim every key: InstallKey {
     if @installs.row(key)?.deadline is not none { result }
   }
 
+  claim every key: RolloutKey {
+    if @rollouts.row(key)?.soak_end is not none { result }
+  }
+
   not @installs.all_by(it => it.deadline).limit(1).keys().is_empty()
+    or not @rollouts.all_by(it => it.soak_end).limit(1).keys().is_empty()
 }
 
 pub fn State.tick(edit self) {
@@ -404,17 +418,45 @@ pub fn State.expire(edit self, key: InstallKey, now: Moment) {
   }
 }
 
+pub spec fn State.has_soaked(self, key: RolloutKey) -> Bool {
+  @rollouts.row(key)?.soak_end is some(end) and end < @clock
+}
+
+pub fn State.soaked(self, limit: Size) -> List<RolloutKey> {
+  claim every key in result { @has_soaked(key) }
+
+  // No soak that's over is overlooked.
+  claim if result.is_empty() and limit > 0 {
+    every key: RolloutKey { not @has_soaked(key) }
+  }
+
+  @rollouts.all_by(it => it.soak_end).before(@clock).limit(limit).keys()
+}
+
+// Widens a wave whose soak is over, unless that has changed since it was found.
+pub fn State.end_soak(edit self, key: RolloutKey, now: Moment) {
+  claim (@rollouts.row(key)?.wave != (old @rollouts).row(key)?.wave) == (old self).has_soaked(key)
+  claim @differs_only_in_model(old self, key.0) and @has_same_installs(old self)
+
+  judged = @rollouts.get(key) else panic("a rollout is never removed")
+  var rollout = copy judged
+  if not rollout.end_soak(@clock) { return }
+  @rollouts.put(key, rollout)
+  @record(key, :widened, judged, rollout.counts, now)
+}
+
 // ## Counting
 
 // Changes a device's standing and its rollout's counts together, and records what that leads to.
 fn State.move(edit self, key: InstallKey, to: Standing, now: Moment) {
   (install, judged) = @rows_of(key)
   var rollout = copy judged
-  verdict = rollout.recount(install.standing, to)
+  verdict = rollout.recount(install.standing, to, @clock)
   deadline: Int? = if to is :installing { @clock + rollout.policy.silence } else { none }
   @installs.put(key, Install { ..install, standing: to, deadline })
   @rollouts.put(install.release, rollout)
   match verdict {
+    some(:soaking) => @record(install.release, :soaking, judged, rollout.counts, now)
     some(:widened) => @record(install.release, :widened, judged, rollout.counts, now)
     some(:halted) => @record(install.release, :halted, judged, rollout.counts, now)
     none => {}

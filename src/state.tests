@@ -169,3 +169,42 @@ test "a report that comes just before the timekeeper acts isn't undone" {
   state.expire(key("a"), now)
   expect state.standing_of(key("a")) == some(:succeeded)
 }
+
+// Lamp a has succeeded, which began a soak of five seconds.
+fn soaking() -> State {
+  var state = State {}
+  state.publish(release, image, Policy { first: 1, soak: 5 }, "ann", now)
+  _ = state.admit("lamp", "a", Version { ..version, major: 1 })
+  state.permit(key("a"), now)
+  state.report(key("a"), :succeeded, now)
+  state
+}
+
+test "a wave can't widen until its soak has passed" {
+  var before = soaking()
+  before.clock = each(5, 6)
+  var after = copy before
+  after.clock = 6
+  after.end_soak(release, now)
+  expect broken_rule(before, after) == if before.clock == 6 { none } else { "a wave soaks in full" }
+}
+
+test "a soak's end can't be moved" {
+  var after = soaking()
+  _ = after.rollouts.update(release, rollout => {
+    _ = rollout.recount(:succeeded, :installing, clock: 0)
+    _ = rollout.recount(:installing, :succeeded, clock: each(-1, 1))
+  })
+
+  expect broken_rule(soaking(), after) == "a wave soaks in full"
+}
+
+test "a failure that comes just before the timekeeper ends a soak keeps the wave from widening" {
+  var state = soaking()
+  for _ in 0..=5 { state.tick() }
+  expect state.soaked(9) == [release]
+  expect state.rollouts.get(release)?.soak_left(state.clock) == some(0)
+  state.report(key("a"), :failed, now)
+  state.end_soak(release, now)
+  expect state.rollouts.get(release)?.wave == some(1)
+}

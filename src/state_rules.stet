@@ -18,6 +18,9 @@ pub State is saved_state.Stored {
     kept_waves = tx.keeps_rule("only successes widen a wave", waves_are_earned(before, after))
     proved require kept_waves
 
+    kept_soaks = tx.keeps_rule("a wave soaks in full", soaks_are_served(before, after))
+    proved require kept_soaks
+
     kept_halts = tx.keeps_rule("a halt is never lifted", halts_last(before, after))
     proved require kept_halts
 
@@ -121,6 +124,21 @@ fn waves_are_earned(before: State, after: State) -> Bool {
       and (now.places == was.places
         or (now.places == was.places * was.policy.growth
           and now.counts.succeeded * 100 >= (100 - was.policy.tolerance) * was.places))
+  })
+}
+
+// A soak begins with its whole length, its end never moves, and only passing that widens the wave.
+// Rollout's own claim says that it had enough successes throughout.
+fn soaks_are_served(before: State, after: State) -> Bool {
+  after.rollouts.all_changes(before.rollouts, (_, old_row, new_row) => {
+    now = new_row else return false
+    was = old_row else return now.soak_end is none
+    if now.places != was.places {
+      is_served = was.soak_end is some(end) and end < before.clock
+      return now.soak_end is none and (was.policy.soak == 0 or is_served)
+    }
+
+    now.soak_end is none or now.soak_end == some(was.soak_end else (after.clock + now.policy.soak))
   })
 }
 
@@ -228,10 +246,14 @@ fn history_is_fixed(before: State, after: State) -> Bool {
   after.decisions.all_old_rows(before.decisions, _ => false)
 }
 
-// Publishing, widening, halting and superseding each add one record to the end of the history.
+// A new phase, soak or wave adds one record to the end of the history.
 fn decisions_are_recorded(before: State, after: State) -> Bool {
   after.rollouts.all_changes(before.rollouts, (key, was, now) => {
-    if was?.phase == now?.phase and was?.places == now?.places { return was?.wave == now?.wave }
+    begins_soak = was?.soak_end is none and now?.soak_end is not none
+    if was?.phase == now?.phase and was?.places == now?.places and not begins_soak {
+      return was?.wave == now?.wave
+    }
+
     next = (copy key.0, key.1, before.decisions.count_under(key))
     after.decisions.has(next) and not before.decisions.has(next)
   })
@@ -265,6 +287,8 @@ fn describes(action: Action, old_row: Rollout?, now: Rollout) -> Bool {
   Counts { succeeded, failed, silent, .. } = now.counts
   match action {
     :published(_) => false
+    :soaking =>
+      now.phase == was.phase and is_same_wave and was.soak_end is none and now.soak_end is not none
     :widened => now.phase is :open and now.wave == was.wave + 1 and now.places > was.places
     :halted => now.phase is :halted
       and is_same_wave

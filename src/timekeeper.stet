@@ -1,4 +1,4 @@
-// Advances the State's clock, and acts on the deadlines that pass.
+// Advances the State's clock, and acts on the deadlines that pass and the soaks that end.
 //
 // That clock counts the seconds in which the server was running and could save. The date wouldn't
 // do: after an outage, or a jump of the machine's clock, devices that had no chance to be heard
@@ -23,10 +23,7 @@ pub fn run() {
 }
 
 fn tick() {
-  // It carries on until nobody is overdue, however many batches that takes.
-  claim if succeeds {
-    last State.overdue(limit: batch_size) returned left and left.is_empty()
-  }
+  claim if succeeds { expire_overdue returned _ and end_soaks returned _ }
 
   database.change(rules.no_caller(), (state, tx) => {
     claim state.has_same_installs(old state)
@@ -37,6 +34,16 @@ fn tick() {
     tx.allow_when_full()
     state.tick()
   })
+
+  expire_overdue()
+  end_soaks()
+}
+
+fn expire_overdue() {
+  // It carries on until nobody is overdue, however many batches that takes.
+  claim if succeeds {
+    last State.overdue(limit: batch_size) returned left and left.is_empty()
+  }
 
   loop {
     overdue = database.state().overdue(batch_size)
@@ -51,6 +58,24 @@ fn tick() {
 
       tx.allow_when_full()
       state.expire(key, tx.now)
+    }))
+  }
+}
+
+fn end_soaks() {
+  claim if succeeds {
+    last State.soaked(limit: batch_size) returned left and left.is_empty()
+  }
+
+  loop {
+    soaked = database.state().soaked(batch_size)
+    if soaked.is_empty() { return }
+    _ = tasks.map(soaked, key => database.change(rules.no_caller(), (state, tx) => {
+      claim state.differs_only_in_model(old state, key.0) and state.has_same_installs(old state)
+      claim saved_state.Tx.allow_when_full called
+
+      tx.allow_when_full()
+      state.end_soak(key, tx.now)
     }))
   }
 }
