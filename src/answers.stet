@@ -1,10 +1,10 @@
 // Answers a device that has proved who it is. A reply is only sent once what it says is on disk.
 import server/rules
 import server/saved_state
-import /share/names { Version }
+import /share/names { Model, Serial, Version }
 import /share/wire { Refusal, Reply, Request }
 import ./images { Damaged }
-import ./state { database, InstallKey, State }
+import ./state { check_is_not_paused, database, InstallKey, State }
 
 pub fn answer(request: Request, data: Path, damaged: Damaged) -> Reply {
   // A failure never passes for a yes.
@@ -68,8 +68,7 @@ fn try_to_answer(request: Request, data: Path, damaged: Damaged) -> Reply {
   Request { model, serial, question, .. } = request
   match question {
     :check(running) => {
-      // Most checks are refused, and those needn't wait in line for a change.
-      _ = database.state().release_for(model, serial, running)
+      screen_check(database.state(), model, serial, running, damaged)
       (version, image) = database.change(rules.no_caller(), (state, _) => {
         claim if succeeds {
           state.has_only_admitted(old state, (model, result.0, serial))
@@ -98,7 +97,7 @@ fn try_to_answer(request: Request, data: Path, damaged: Damaged) -> Reply {
       database.change(rules.no_caller(), (state, tx) => {
         // It's the state being saved that permits, and not a copy or an earlier one.
         claim if succeeds {
-          (old state).rollouts.row((model, version))?.phase == some(:open)
+          (old state).may_install((model, version, serial))
             and state.installs.row((model, version, serial))?.standing
               is some(:installing | :silent)
         }
@@ -129,6 +128,14 @@ fn try_to_answer(request: Request, data: Path, damaged: Damaged) -> Reply {
       :recorded
     }
   }
+}
+
+// Most checks are refused, and those needn't wait in line for a change. A damaged release has no
+// place to give, so pausing it doesn't change its answer.
+fn screen_check(state: State, model: Model, serial: Serial, running: Version, damaged: Damaged) {
+  (version, rollout) = state.release_for(model, serial, running)
+  if damaged.has((model, version)) { fail Refusal.busy }
+  if not state.installs.has((model, version, serial)) { check_is_not_paused(rollout) }
 }
 
 spec fn key_of(request: Request, version: Version) -> InstallKey {

@@ -7,6 +7,8 @@ import ./rejection { Rejection }
 pub type Command =
   | publish(model: Model, version: Version, file: Text, policy: Policy)
   | halt(model: Model, version: Version)
+  | pause(model: Model, version: Version)
+  | resume(model: Model, version: Version)
   | history(model: Model, version: Version)
   | key(model: Model, serial: Serial)
   | status(model: Model?)
@@ -18,11 +20,14 @@ pub fn parse(line: [u8]) -> Command {
     ["PUBLISH", model, version, file, ..] =>
       :publish(parse_model(model), parse_version(version), file, parse_policy(words[4..]))
     ["HALT", model, version] => :halt(parse_model(model), parse_version(version))
+    ["PAUSE", model, version] => :pause(parse_model(model), parse_version(version))
+    ["RESUME", model, version] => :resume(parse_model(model), parse_version(version))
     ["HISTORY", model, version] => :history(parse_model(model), parse_version(version))
     ["KEY", model, serial] => :key(parse_model(model), parse_serial(serial))
     ["STATUS"] => :status(none)
     ["STATUS", model] => :status(parse_model(model))
-    ["PUBLISH" | "HALT" | "HISTORY" | "KEY" | "STATUS", ..] => fail Rejection.arguments
+    ["PUBLISH" | "HALT" | "PAUSE" | "RESUME" | "HISTORY" | "KEY" | "STATUS", ..] =>
+      fail Rejection.arguments
     else => fail Rejection.unknown
   }
 }

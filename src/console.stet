@@ -86,7 +86,7 @@ fn run(
   data: Path,
   damaged: Damaged,
 ) -> Text {
-  // A publication or a halt is only confirmed once it's saved, for the release that was named.
+  // A change is only confirmed once it's saved, for the release that was named.
   claim if succeeds and command is :publish(model, version, _, policy) {
     any images.keep returned image {
       State.publish(_, (model, version), image, policy, operator, _) returned _
@@ -95,6 +95,16 @@ fn run(
 
   claim if succeeds and command is :halt(model, version) {
     State.halt(_, (model, version), operator, _) returned _
+      and saved_state.Database.change returned _
+  }
+
+  claim if succeeds and command is :pause(model, version) {
+    State.pause(_, (model, version), operator, _) returned _
+      and saved_state.Database.change returned _
+  }
+
+  claim if succeeds and command is :resume(model, version) {
+    State.resume(_, (model, version), operator, _) returned _
       and saved_state.Database.change returned _
   }
 
@@ -127,6 +137,30 @@ fn run(
 
         tx.allow_when_full()
         state.halt((model, version), operator, tx.now)
+      })
+
+      "OK"
+    }
+    :pause(model, version) => {
+      database.change(rules.no_caller(), (state, tx) => {
+        claim if succeeds { state.rollouts.row((model, version))?.phase == some(:paused) }
+        claim state.differs_only_in_model(old state, model) and state.has_same_installs(old state)
+        claim if succeeds { saved_state.Tx.allow_when_full called }
+
+        tx.allow_when_full()
+        state.pause((model, version), operator, tx.now)
+      })
+
+      "OK"
+    }
+    :resume(model, version) => {
+      database.change(rules.no_caller(), (state, tx) => {
+        claim if succeeds { state.rollouts.row((model, version))?.phase == some(:open) }
+        claim state.differs_only_in_model(old state, model) and state.has_same_installs(old state)
+        claim if succeeds { saved_state.Tx.allow_when_full called }
+
+        tx.allow_when_full()  // Abandoned downloads hold their memory until this.
+        state.resume((model, version), operator, tx.now)
       })
 
       "OK"

@@ -9,6 +9,8 @@ pub type Action =
   | halted_by(operator: Text)
   | superseded(by: Version)
   | soaking
+  | paused(operator: Text)
+  | resumed(operator: Text)
 
 // `wave` and `places` are those of the wave that was judged, and not of one that this opened.
 pub data Decision { at: Moment, action: Action, wave: Count, places: Count, counts: Counts }
@@ -21,5 +23,7 @@ pub fn Action.describe(self) -> Text {
     :halted_by(operator) => "halted by={operator}"
     :superseded(version) => "superseded by={version}"
     :soaking => "soaking by=counts"
+    :paused(operator) => "paused by={operator}"
+    :resumed(operator) => "resumed by={operator}"
   }
 }

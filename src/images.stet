@@ -11,7 +11,7 @@ import /share/wire { block_size, Refusal }
 import ./rejection { Rejection }
 import ./state { RolloutKey, State }
 
-// The open releases whose copies were missing, unreadable or changed when the server started.
+// The live releases whose copies were missing, unreadable or changed when the server started.
 pub type Damaged = Set<RolloutKey>
 
 // Returns the contents of a file in the operator's folder.
@@ -38,11 +38,11 @@ pub fn keep(data: Path, contents: [u8]) -> Image {
   image
 }
 
-// Reads every open release's copy, and logs those that have to be restored.
+// Reads every live release's copy, and logs those that have to be restored.
 pub fn find_damaged(data: Path, state: State) -> Damaged {
   var damaged = Damaged(), verdicts = Map<Image, Bool>()  // Models may share an image.
   for (release, rollout) in state.rollouts.all().to_list() {
-    if rollout.phase is not :open { continue }
+    if not rollout.phase.is_live() { continue }
     if verdicts.get_or_insert_by(rollout.image, () => is_sound(data, rollout.image)) { continue }
     (model, version) = release
     Log.line("{model} {version}: its image is damaged, so restore {path_of(data, rollout.image)}")

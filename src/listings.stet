@@ -10,7 +10,7 @@ pub fn status(state: State, only: Model?, damaged: Damaged) -> List<Text> {
   all = state.rollouts.all()
   rows = if only is some(model) { all.under(model) } else { all }
   rows.to_list().map((((model, version), rollout)) => {
-    is_marked = rollout.phase is :open and damaged.has((model, version))
+    is_marked = rollout.phase.is_live() and damaged.has((model, version))
     "{model} {version} {rollout.phase.name} "
       + figures(rollout.policy, rollout.wave, rollout.places, rollout.counts)
       + (if rollout.soak_left(state.clock) is some(left) { " soak_left={left}s" } else { "" })

@@ -7,7 +7,15 @@ import ./policy { Count, Counts, Policy, Standing }
 pub type Phase =
   | open
   | halted
-  | superseded  // A newer release was published for the model while this one was open.
+  | superseded  // A newer release was published for the model while this one was live.
+  | paused
+
+// Halting and superseding end a rollout for good. Until then it's live.
+pub fn Phase.is_live(self) -> Bool {
+  claim result == (self is not :halted | :superseded)
+
+  self is :open | :paused
+}
 
 // What a device's new standing led to.
 pub type Verdict = soaking | widened | halted
@@ -26,14 +34,16 @@ pub type Rollout {
   claim @places >= @policy.first
 
   // No decision is left waiting.
-  claim if @phase is :open {
+  claim if @phase.is_live() {
     @counts.failed + @counts.silent <= @policy.failures_allowed(@counts)
-      and (@policy.soak > 0 or @counts.succeeded < @policy.successes_needed(@places))
+  }
+  claim if @phase is :open and @policy.soak == 0 {
+    @counts.succeeded < @policy.successes_needed(@places)
   }
 
   // A wave soaks just while it has the successes that it needs.
   claim (@soak_end is not none)
-    == (@phase is :open
+    == (@phase.is_live()
       and @policy.soak > 0
       and @counts.succeeded >= @policy.successes_needed(@places))
 
@@ -43,11 +53,11 @@ pub fn Rollout.new(image: Image, policy: Policy) -> Rollout {
   Rollout { image, policy, places: policy.first }
 }
 
-pub fn Rollout.has_room(self) -> Bool { @phase is :open and @counts.total() < @places }
+pub fn Rollout.has_room(self) -> Bool { @phase.is_live() and @counts.total() < @places }
 
 // Gives one more device a place.
 pub fn Rollout.admit(edit self) {
-  require @has_room()
+  require @phase is :open and @has_room()
 
   @counts.downloading += 1
 }
@@ -79,7 +89,7 @@ pub fn Rollout.recount(edit self, from: Standing, to: Standing, clock: Int) -> V
   claim @counts.total() == old @counts.total()
 
   // It halts exactly when too many have failed or gone silent.
-  claim (result == some(:halted)) == (was_open and is_failing(@policy, @counts))
+  claim (result == some(:halted)) == ((old @phase).is_live() and is_failing(@policy, @counts))
   claim @phase == if result == some(:halted) { :halted } else { old @phase }
 
   // It widens exactly when enough have succeeded, unless it has to soak.
@@ -113,10 +123,10 @@ pub fn Rollout.recount(edit self, from: Standing, to: Standing, clock: Int) -> V
 
 // Returns what these new counts would call for.
 fn Rollout.judge(self, counts: Counts) -> Verdict? {
-  if @phase is not :open { return none }
+  if not @phase.is_live() { return none }
   if counts.failed + counts.silent > @policy.failures_allowed(counts) { return :halted }
   if not @is_enough(counts) or @soak_end is not none { return none }
-  if @policy.soak > 0 { :soaking } else { :widened }
+  if @policy.soak > 0 { :soaking } else if @phase is :open { :widened } else { none }
 }
 
 fn Rollout.is_enough(self, counts: Counts) -> Bool {
@@ -129,7 +139,7 @@ pub fn Rollout.soak_left(self, clock: Int) -> Int? { max((try @soak_end) - clock
 // Widens the wave if its soak is over, and returns whether it did. Like a deadline, the soak's end
 // has to be passed and not just reached.
 pub fn Rollout.end_soak(edit self, clock: Int) -> Bool {
-  is_over = @soak_end is some(end) and end < clock
+  is_over = @phase is :open and @soak_end is some(end) and end < clock
   if is_over { @widen() }
   is_over
 }
@@ -140,13 +150,28 @@ fn Rollout.widen(edit self) {
   @soak_end = none
 }
 
+pub fn Rollout.pause(edit self) {
+  require @phase is :open
+
+  @phase = :paused
+}
+
+// Widens the wave if only the pause was holding it back.
+pub fn Rollout.resume(edit self, clock: Int) {
+  require @phase is :paused
+
+  is_due = if @soak_end is some(end) { end < clock } else { @is_enough(@counts) }
+  if is_due { @widen() }
+  @phase = :open
+}
+
 pub fn Rollout.halt(edit self) {
   @phase = :halted
   @soak_end = none
 }
 
 pub fn Rollout.supersede(edit self) {
-  require @phase is :open
+  require @phase.is_live()
 
   @phase = :superseded
   @soak_end = none

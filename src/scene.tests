@@ -146,3 +146,7 @@ pub fn suffer(trouble: Trouble) {
     }
   }
 }
+
+pub fn pause() { expect command("PAUSE lamp 2.0.0") == "OK" }
+
+pub fn resume() { expect command("RESUME lamp 2.0.0") == "OK" }

@@ -36,7 +36,7 @@ pub data RolloutIndexes { soak_end: store.Index<Int> }
 
 pub RolloutIndexes is store.Indexes<RolloutKey, Rollout> {
   fn add_keys(edit self, _key: RolloutKey, rollout: Rollout) {
-    if rollout.soak_end is some(end) { @soak_end.add(end) }
+    if rollout.phase is :open and rollout.soak_end is some(end) { @soak_end.add(end) }
   }
 }
 
@@ -60,7 +60,7 @@ pub const database = saved_state.Database<State>.new()
 
 pub fn State.new() -> State { State {} }
 
-// Returns the version of a model's newest release, which is the only one that can be open.
+// Returns the version of a model's newest release, which is the only one that can be live.
 pub fn State.newest(self, model: Model) -> Version? {
   claim if result is some(newest) { @rollouts.row((model, newest)) is not none }
   claim every version: Version {
@@ -69,6 +69,10 @@ pub fn State.newest(self, model: Model) -> Version? {
 
   (_, version) = try @rollouts.all().under(model).reversed().limit(1).keys().first()
   version
+}
+
+pub spec fn State.is_live(self, key: RolloutKey) -> Bool {
+  @rollouts.row(key)?.phase is some(:open | :paused)
 }
 
 // Other models' rollouts, devices and histories are as they were, and so is the clock.
@@ -153,8 +157,7 @@ pub fn State.publish(
   // It's the one change that can touch two rollouts, and each has that added to its history.
   claim if succeeds { @has_recorded(old self, key) }
   claim if succeeds and newest is some(previous) {
-    (old @rollouts).row((key.0, previous))?.phase != some(:open)
-      or @has_recorded(old self, (key.0, previous))
+    not (old self).is_live((key.0, previous)) or @has_recorded(old self, (key.0, previous))
   }
 
   (model, version) = key
@@ -168,7 +171,7 @@ pub fn State.publish(
 
 // A halted rollout stays halted, so that the operator can see how it ended.
 fn State.supersede(edit self, key: RolloutKey, by: Version, now: Moment) {
-  claim if (old @rollouts).row(key)?.phase == some(:open) { @has_recorded(old self, key) }
+  claim if (old self).is_live(key) { @has_recorded(old self, key) }
   claim every other: RolloutKey {
     other == key or @decisions.count_in(:under(other)) == (old @decisions).count_in(:under(other))
   }
@@ -178,7 +181,7 @@ fn State.supersede(edit self, key: RolloutKey, by: Version, now: Moment) {
   }
 
   var rollout = @rollouts.get(key) else panic("it's the model's newest release")
-  if rollout.phase is not :open { return }
+  if not rollout.phase.is_live() { return }
   rollout.supersede()
   @rollouts.put(key, rollout)
   @record(key, :superseded(by), rollout, rollout.counts, now)
@@ -193,37 +196,77 @@ pub fn State.halt(edit self, key: RolloutKey, operator: Str, now: Moment) {
   // The harm: an operator is told OK, and the model's devices go on installing.
   claim if succeeds { @is_halted(key.0) }
 
-  var rollout = @rollouts.get(key) else fail Rejection.missing
-  if @newest(key.0) != some(key.1) { fail Rejection.superseded }
-  match rollout.phase {
-    :halted => return
-    :superseded => panic("nothing has superseded a model's newest release")
-    :open => rollout.halt()
-  }
-
+  var rollout = @rollout_to_steer(key)
+  if rollout.phase is :halted { return }
+  rollout.halt()
   @rollouts.put(key, rollout)
   @record(key, :halted_by(operator), rollout, rollout.counts, now)
 }
 
+// Pausing twice is harmless too, and so is resuming.
+pub fn State.pause(edit self, key: RolloutKey, operator: Str, now: Moment) {
+  claim succeeds == ((old self).newest(key.0) == some(key.1) and (old self).is_live(key))
+  claim if succeeds { @rollouts.row(key)?.phase == some(:paused) }
+  claim @differs_only_in_model(old self, key.0) and @has_same_installs(old self)
+
+  var rollout = @rollout_to_steer(key)
+  if rollout.phase is :halted { fail Rejection.halted }
+  if rollout.phase is :paused { return }
+  rollout.pause()
+  @rollouts.put(key, rollout)
+  @record(key, :paused(operator), rollout, rollout.counts, now)
+}
+
+pub fn State.resume(edit self, key: RolloutKey, operator: Str, now: Moment) {
+  claim succeeds == ((old self).newest(key.0) == some(key.1) and (old self).is_live(key))
+  claim if succeeds { @rollouts.row(key)?.phase == some(:open) }
+  claim @differs_only_in_model(old self, key.0) and @has_same_installs(old self)
+
+  // The harm: a halted model's devices start to install again.
+  claim if (old self).is_halted(key.0) { fails }
+
+  judged = @rollout_to_steer(key)
+  if judged.phase is :halted { fail Rejection.halted }
+  if judged.phase is :open { return }
+  var rollout = copy judged
+  rollout.resume(@clock)
+  @rollouts.put(key, rollout)
+  @record(key, :resumed(operator), judged, rollout.counts, now)
+  if rollout.wave != judged.wave { @record(key, :widened, judged, rollout.counts, now) }
+}
+
+// An operator has to name a model's newest release, so that a slip can't pass for success.
+fn State.rollout_to_steer(self, key: RolloutKey) -> Rollout {
+  rollout = @rollouts.get(key) else fail Rejection.missing
+  if @newest(key.0) != some(key.1) { fail Rejection.superseded }
+  if rollout.phase is :superseded { panic("nothing has superseded a model's newest release") }
+  rollout
+}
+
 // ## What devices do
 
-fn check_is_open(rollout: Rollout) fails Refusal {
+fn check_is_live(rollout: Rollout) fails Refusal {
   match rollout.phase {
-    :open => {}
+    :open | :paused => {}
     :halted => fail :halted
     :superseded => fail :superseded
   }
 }
 
+// To a device that needs a place or its first permission, a pause looks like a full wave.
+pub fn check_is_not_paused(rollout: Rollout) fails Refusal {
+  if rollout.phase is :paused { fail :wave_full }
+}
+
 pub fn State.standing_of(self, key: InstallKey) -> Standing? { @installs.get(key)?.standing }
 
-// Returns the release that a device may download, whether or not it has taken its place yet.
+// Returns the release that has a place for a device, whether or not the device has taken it yet.
 pub fn State.release_for(self, model: Model, serial: Serial, running: Version) -> (Version, Rollout)
     fails Refusal {
   version = @newest(model) else fail :nothing_newer
   if version <= running { fail :nothing_newer }
   rollout = @rollouts.get((model, version)) else panic("it's the model's newest release")
-  check_is_open(rollout)
+  check_is_live(rollout)
   match @standing_of((model, version, serial)) {
     none => if not rollout.has_room() { fail :wave_full }
     some(:downloading | :installing | :silent) => {}
@@ -233,13 +276,14 @@ pub fn State.release_for(self, model: Model, serial: Serial, running: Version) -
   (version, rollout)
 }
 
-// The release is open, and the device either has a place and hasn't reported, or can take a free
-// one.
+// The release is live, and the device either has a place and hasn't reported, or can take a free
+// one, which it can't during a pause.
 pub spec fn State.has_place_for(self, key: InstallKey) -> Bool {
   rollout = @rollouts.row((key.0, key.1)) else return false
   Counts { downloading, installing, silent, succeeded, failed } = rollout.counts
-  rollout.phase is :open and match @installs.row(key)?.standing {
-    none => downloading + installing + silent + succeeded + failed < rollout.places
+  rollout.phase.is_live() and match @installs.row(key)?.standing {
+    none => rollout.phase is :open
+      and downloading + installing + silent + succeeded + failed < rollout.places
     some(standing) => standing is :downloading | :installing | :silent
   }
 }
@@ -275,6 +319,7 @@ pub fn State.admit(edit self, model: Model, serial: Serial, running: Version) ->
 
   (version, offered) = @release_for(model, serial, running)
   if not @installs.has((model, version, serial)) {
+    check_is_not_paused(offered)
     var rollout = copy offered
     rollout.admit()
     @rollouts.put((model, version), rollout)
@@ -288,13 +333,13 @@ pub fn State.admit(edit self, model: Model, serial: Serial, running: Version) ->
   (version, offered.image)
 }
 
-// Returns the rollout, if it's open and the device has a place in it.
+// Returns the rollout, if it's live and the device has a place in it.
 pub fn State.place_of(self, key: InstallKey) -> Rollout fails Refusal {
   claim succeeds == (@installs.row(key) is not none and @has_place_for(key))
   claim if succeeds { @rollouts.row((key.0, key.1)) == some(result) }
 
   rollout = @rollouts.get((key.0, key.1)) else fail :not_admitted
-  check_is_open(rollout)
+  check_is_live(rollout)
   match @standing_of(key) {
     none => fail :not_admitted
     some(:downloading | :installing | :silent) => rollout
@@ -302,24 +347,32 @@ pub fn State.place_of(self, key: InstallKey) -> Rollout fails Refusal {
   }
 }
 
-// Lets a device install, or else fails. A device whose reply was lost asks again, and is only told
-// yes if the release is still open.
-pub fn State.permit(edit self, key: InstallKey, now: Moment) fails Refusal {
-  spec is_open = (old @rollouts).row((key.0, key.1))?.phase == some(:open)
-  spec was = (old @installs).row(key)?.standing
+// A first permission needs an open release, and a repeat needs a live one.
+pub spec fn State.may_install(self, key: InstallKey) -> Bool {
+  match @installs.row(key)?.standing {
+    some(:downloading) => @rollouts.row((key.0, key.1))?.phase == some(:open)
+    some(:installing | :silent) => @is_live((key.0, key.1))
+    none | some(:succeeded | :failed) => false
+  }
+}
 
-  claim succeeds == (is_open and was is some(:downloading | :installing | :silent))
+// Lets a device install, or else fails. A device whose reply was lost asks again, and is only told
+// yes if the release is still live.
+pub fn State.permit(edit self, key: InstallKey, now: Moment) fails Refusal {
+  claim succeeds == (old self).may_install(key)
 
   // A halted model is refused every release, even for a device that had permission before.
-  claim if (old self).only_newest_is_open() and (old self).is_halted(key.0) { fails }
+  claim if (old self).only_newest_is_live() and (old self).is_halted(key.0) { fails }
 
   // The harm: no device installs without being counted, so none can be bricked unnoticed.
   claim if succeeds { @installs.row(key)?.standing is some(:installing | :silent) }
 
   claim @differs_only_in_install(old self, key)
 
-  _ = @place_of(key)
-  if @standing_of(key) == some(:downloading) { @move(key, :installing, now) }
+  rollout = @place_of(key)
+  if @standing_of(key) != some(:downloading) { return }
+  check_is_not_paused(rollout)
+  @move(key, :installing, now)
 }
 
 // Counts a device's report, even one that's late or comes after a halt.
@@ -353,7 +406,7 @@ pub fn State.has_deadlines(self) -> Bool {
   }
 
   claim every key: RolloutKey {
-    if @rollouts.row(key)?.soak_end is not none { result }
+    if @rollouts.row(key) is some(it) and it.phase is :open and it.soak_end is not none { result }
   }
 
   not @installs.all_by(it => it.deadline).limit(1).keys().is_empty()
@@ -419,7 +472,8 @@ pub fn State.expire(edit self, key: InstallKey, now: Moment) {
 }
 
 pub spec fn State.has_soaked(self, key: RolloutKey) -> Bool {
-  @rollouts.row(key)?.soak_end is some(end) and end < @clock
+  rollout = @rollouts.row(key) else return false
+  rollout.phase is :open and rollout.soak_end is some(end) and end < @clock
 }
 
 pub fn State.soaked(self, limit: Size) -> List<RolloutKey> {

@@ -155,7 +155,8 @@ test "a halt can't be recorded with another time, reason, wave or count" {
 test "a decision that wasn't made can't be recorded" {
   var after = under_way()
   rollout = after.rollouts.get(release) else panic("it was published")
-  action: Action = each(:published("ann"), :widened, :halted_by("ann"))
+  action: Action =
+    each(:published("ann"), :soaking, :widened, :halted_by("ann"), :paused("ann"), :resumed("ann"))
   after.record(release, action, rollout, rollout.counts, now)
   expect broken_rule(under_way(), after) == "each record is true"
 }
@@ -207,4 +208,30 @@ test "a failure that comes just before the timekeeper ends a soak keeps the wave
   state.report(key("a"), :failed, now)
   state.end_soak(release, now)
   expect state.rollouts.get(release)?.wave == some(1)
+}
+
+test "a paused release can't give a place or a first permission" {
+  var before = State {}
+  before.publish(release, image, two_places, "ann", now)
+  _ = before.admit("lamp", "a", Version { ..version, major: 1 })
+  before.pause(release, "ann", now)
+
+  var permitted = copy before, admitted = copy before
+  permitted.move(key("a"), :installing, now)
+  expect broken_rule(before, permitted) == "only an open rollout permits"
+  admitted.installs.insert(key("b"), Install { release, standing: :downloading, deadline: 1 })
+  expect broken_rule(before, admitted) == "a pause holds the places"
+}
+
+test "a RESUME that widens has to record both" {
+  var before = under_way()
+  before.permit(key("a"), now)
+  before.pause(release, "ann", now)
+  before.report(key("a"), :succeeded, now)
+  var after = copy before
+  after.resume(release, "ann", now)
+  expect broken_rule(before, after) is none
+
+  after.decisions.remove(("lamp", version, each(2, 3)))
+  expect broken_rule(before, after) == "each decision is recorded"
 }

@@ -33,6 +33,9 @@ pub State is saved_state.Stored {
     kept_permits = tx.keeps_rule("only an open rollout permits", permits_are_open(before, after))
     proved require kept_permits
 
+    kept_pauses = tx.keeps_rule("a pause holds the places", pauses_hold_places(before, after))
+    proved require kept_pauses
+
     kept_devices = tx.keeps_rule("a device only moves forward", devices_advance(before, after))
     proved require kept_devices
 
@@ -62,23 +65,21 @@ pub State is saved_state.Stored {
 
     // These are about rows that the change needn't touch, so they're proved and never run.
     if not tx.skips_proof {
-      proved require if before.only_newest_is_open() { after.only_newest_is_open() }
-      proved require if before.only_newest_is_open() { halted_models_get_nothing(before, after) }
+      proved require if before.only_newest_is_live() { after.only_newest_is_live() }
+      proved require if before.only_newest_is_live() { halted_models_get_nothing(before, after) }
       proved require if before.has_every_deadline() { after.has_every_deadline() }
     }
   }
 }
 
-// A release isn't open if its model has a newer one.
-pub spec fn State.only_newest_is_open(self) -> Bool {
+// A release isn't open or paused if its model has a newer one.
+pub spec fn State.only_newest_is_live(self) -> Bool {
   every model: Model, older: Version, newer: Version {
-    if older < newer and @rollouts.row((model, newer)) is not none {
-      @rollouts.row((model, older))?.phase != some(:open)
-    }
+    if older < newer and @rollouts.row((model, newer)) is not none { not @is_live((model, older)) }
   }
 }
 
-pub proof fn a_new_state_has_only_newest_open() { claim State.new().only_newest_is_open() }
+pub proof fn a_new_state_has_only_newest_live() { claim State.new().only_newest_is_live() }
 
 // A model is halted from when one of its releases is, until a newer one is published.
 pub spec fn State.is_halted(self, model: Model) -> Bool {
@@ -123,6 +124,7 @@ fn waves_are_earned(before: State, after: State) -> Bool {
       and now.image == was.image
       and (now.places == was.places
         or (now.places == was.places * was.policy.growth
+          and now.phase is :open
           and now.counts.succeeded * 100 >= (100 - was.policy.tolerance) * was.places))
   })
 }
@@ -161,7 +163,7 @@ fn releases_replace(before: State, after: State) -> Bool {
   after.rollouts.all_changes(before.rollouts, ((model, version), was, _) => {
     if was is not none { return true }
     previous = before.newest(model) else return true
-    previous < version and after.rollouts.get((model, previous))?.phase != some(:open)
+    previous < version and after.rollouts.get((model, previous))?.phase is not some(:open | :paused)
   })
 }
 
@@ -170,6 +172,13 @@ fn permits_are_open(before: State, after: State) -> Bool {
     has_permission(was)
       or not has_permission(now)
       or before.rollouts.get((model, version))?.phase == some(:open)
+  })
+}
+
+// No device takes a place in a paused release.
+fn pauses_hold_places(before: State, after: State) -> Bool {
+  after.installs.all_changes(before.installs, ((model, version, _), was, _) => {
+    was is not none or before.rollouts.get((model, version))?.phase != some(:paused)
   })
 }
 
@@ -246,7 +255,8 @@ fn history_is_fixed(before: State, after: State) -> Bool {
   after.decisions.all_old_rows(before.decisions, _ => false)
 }
 
-// A new phase, soak or wave adds one record to the end of the history.
+// A new phase, soak or wave each add one record to the end of the history. Only resuming can bring
+// two at once, and then the wave's comes second.
 fn decisions_are_recorded(before: State, after: State) -> Bool {
   after.rollouts.all_changes(before.rollouts, (key, was, now) => {
     begins_soak = was?.soak_end is none and now?.soak_end is not none
@@ -254,8 +264,12 @@ fn decisions_are_recorded(before: State, after: State) -> Bool {
       return was?.wave == now?.wave
     }
 
+    has_two = was?.phase == some(:paused) and was?.places != now?.places
     next = (copy key.0, key.1, before.decisions.count_under(key))
-    after.decisions.has(next) and not before.decisions.has(next)
+    second = (copy key.0, key.1, next.2 + 1)
+    after.decisions.has(next)
+      and not before.decisions.has(next)
+      and (not has_two or (after.decisions.has(second) and not before.decisions.has(second)))
   })
 }
 
@@ -266,7 +280,8 @@ fn records_are_true(before: State, after: State, time: Moment) -> Bool {
     decision = added else return false
     now = after.rollouts.get((model, version)) else return false
     was = before.rollouts.get((model, version))
-    number == before.decisions.count_under((model, version))
+    is_second = decision.action is :widened and was?.phase == some(:paused)
+    number == before.decisions.count_under((model, version)) + (if is_second { 1 } else { 0 })
       and decision.at == time
       and decision.counts == now.counts
       and decision.wave == (was?.wave else now.wave)
@@ -282,7 +297,7 @@ fn records_are_true(before: State, after: State, time: Moment) -> Bool {
 
 fn describes(action: Action, old_row: Rollout?, now: Rollout) -> Bool {
   was = old_row else return action is :published(_) and now.phase is :open and now.wave == 1
-  if was.phase is not :open { return false }
+  if not was.phase.is_live() { return false }
   is_same_wave = now.wave == was.wave and now.places == was.places
   Counts { succeeded, failed, silent, .. } = now.counts
   match action {
@@ -294,6 +309,8 @@ fn describes(action: Action, old_row: Rollout?, now: Rollout) -> Bool {
       and is_same_wave
       and (failed + silent) * 100
         > now.policy.tolerance * max(succeeded + failed + silent, now.policy.first)
+    :paused(_) => was.phase is :open and now.phase is :paused and now.counts == was.counts
+    :resumed(_) => was.phase is :paused and now.phase is :open and now.counts == was.counts
     :halted_by(_) => now.phase is :halted and is_same_wave and now.counts == was.counts
     :superseded(_) => now.phase is :superseded and is_same_wave and now.counts == was.counts
   }

@@ -1,0 +1,137 @@
+// Releases that an operator holds for a while.
+import codec
+import sha256
+import tasks
+import server/scenarios { checkpoint, kill, start, wait, write_file }
+import ./scene {
+  command, counts, decisions, firmware, history, lamp, pause, resume, start_rollout, v1, v2,
+  with_server,
+}
+
+with scenarios
+
+test "a wave that has enough successes during a pause widens at RESUME" {
+  with_server(() => {
+    start_rollout("first=1", admitted: 1)
+    lamp(1).install()
+    for _ in 0..2 { pause() }
+    lamp(1).report(:succeeded)
+    expect counts("lamp") == "paused wave=1 places=1 succeeded=1"
+    for _ in 0..2 {
+      resume()
+      expect counts("lamp") == "open wave=2 places=5 succeeded=1"
+    }
+
+    expect decisions("lamp 2.0.0") == [
+      "published by=ann wave=1",
+      "paused by=ann wave=1",
+      "resumed by=ann wave=1",
+      "widened by=counts wave=1",
+    ]
+    expect history("lamp 2.0.0").all(line => line.contains(" wave=1 places=1 "))
+  })
+}
+
+test "a paused release can be halted or superseded, and RESUME undoes neither" {
+  with_server(() => {
+    start_rollout("first=1 silence=2s", admitted: 1)
+    lamp(1).install()
+    pause()
+    wait(5s)
+    expect counts("lamp") == "halted wave=1 places=1 silent=1"
+    verb = each("PAUSE", "RESUME")
+    expect command("{verb} lamp 2.0.0").starts_with("ERR halted ")
+
+    for line in ["PUBLISH lamp 2.0.1 fw.bin", "PAUSE lamp 2.0.1", "PUBLISH lamp 2.0.2 fw.bin"] {
+      expect command(line) == "OK"
+    }
+
+    for release in ["2.0.0 halted", "2.0.1 superseded", "2.0.2 open"] {
+      expect command("STATUS").contains("\nlamp {release} ")
+    }
+
+    for (version, word) in [
+      ("2.0.0", "superseded"),
+      ("2.0.1", "superseded"),
+      ("9.0.0", "missing"),
+      ("2.0", "version"),
+      ("", "arguments"),
+    ] {
+      reply = command("{verb} lamp {version}")
+      expect reply.starts_with("ERR {word} ") and reply == command("HALT lamp {version}")
+    }
+
+    for line in ["PAUSE lamp 2.0.2", "HALT lamp 2.0.2"] { expect command(line) == "OK" }
+    expect counts("lamp") == "halted wave=1 places=20"
+  })
+}
+
+test "a place or a permission that races with PAUSE is in its counts, or else is refused" {
+  with_server(() => {
+    start_rollout("", admitted: 1)
+    (permission, offer, _) = simulate(
+      only: [],
+      () => tasks.all(() => lamp(1).ask(:install(v2)), () => lamp(2).ask(:check(v1)), pause),
+    )
+    expect permission is some(:permitted | :refused(:wave_full))
+    expect offer is some(:offer(_, _) | :refused(:wave_full))
+    installing = if permission == :permitted { 1 } else { 0 }
+    places = if offer is some(:offer(_, _)) { 2 } else { 1 }
+    for line in [history("lamp 2.0.0")[1], command("STATUS")] {
+      expect line.contains(" downloading={places - installing} installing={installing} ")
+    }
+  })
+}
+
+fn image_copy() -> Text { "data/images/{codec.hex(sha256.sha256(firmware()))}" }
+
+test "a paused release's image is checked at a start, and held back as an open one's is" {
+  with_server(() => {
+    start_rollout("{each("first=5 tolerance=20", "first=6 tolerance=34")} soak=1h", admitted: 5)
+    for number in 1..=4 { lamp(number).update(:succeeded) }
+    pause()
+    scenarios.send_sigterm()
+    write_file(image_copy(), "damaged")
+    since = checkpoint()
+    start([])
+    expect since.was_logged(image_copy())
+    status = command("STATUS")
+    words = status.lines()[1].words().list()
+    expect words[2] == "paused"
+      and words[12].starts_with("soak_left=")
+      and words[13..] == ["image=damaged"]
+
+    for _ in 0..2 {
+      expect lamp(5).ask(:block(v2, 0)) == :refused(:busy)
+      is_full = counts("lamp").contains(" places=5 ")
+      expect lamp(6).ask(:check(v1)) == :refused(if is_full { :wave_full } else { :busy })
+      resume()
+    }
+  })
+}
+
+// The last build without soaks or pauses wrote this store. The zeros that padded it are left out.
+const unpaced_data = embed "../test/unpaced_data/"
+
+test "a folder from before soaks opens as it was, and can be paused" {
+  with_server(autostart: false, () => {
+    for (name, bytes) in unpaced_data { write_file("data/{name}", bytes) }
+    write_file(image_copy(), firmware())
+    start([])
+    expect command("STATUS").lines()[1..] == [
+      "lamp 2.0.0 open wave=1 places=2 downloading=1 installing=0 succeeded=1 failed=0 silent=0"
+        + " successes_needed=2 failures_allowed=0",
+    ]
+    expect command("HISTORY lamp 2.0.0").lines()[1..] == [
+      "2027-01-06T12:54:42.552Z published by=ann wave=1 places=2 downloading=0 installing=0"
+        + " succeeded=0 failed=0 silent=0 successes_needed=2 failures_allowed=0",
+    ]
+
+    pause()
+    expect lamp(2).ask(:install(v2)) == :refused(:wave_full)
+    resume()
+    lamp(2).install()
+    lamp(2).report(:succeeded)
+    expect counts("lamp") == "open wave=2 places=10 succeeded=2"
+  })
+}

@@ -1,0 +1,2 @@
+
+868733967 3365 13 2 2200

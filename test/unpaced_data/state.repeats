@@ -1,0 +1,1 @@
+›µƒôú|‰O¤Þƒf@ hFóÙÑUÿ)dÍpHätª+èˆ
