@@ -105,6 +105,29 @@ test "whatever fails, a soak ends in one widening" {
   })
 }
 
+test "whatever fails, a pause that was confirmed holds" {
+  with_server(() => {
+    start_rollout("", admitted: 1)
+    if simulate(() => command("PAUSE lamp 2.0.0")) == "OK" {
+      expect lamp(1).ask(:install(v2)) == :refused(:wave_full)
+    }
+  })
+}
+
+test "whatever fails, a RESUME and the widening that it causes are saved together" {
+  with_server(() => {
+    start_rollout("first=1", admitted: 1)
+    lamp(1).install()
+    scene.pause()
+    lamp(1).report(:succeeded)
+    reply = simulate(() => command("RESUME lamp 2.0.0"))
+    saved = (counts("lamp"), history("lamp 2.0.0").size)
+    if saved != ("open wave=2 places=5 succeeded=1", 4) {
+      expect reply != "OK" and saved == ("paused wave=1 places=1 succeeded=1", 2)
+    }
+  })
+}
+
 test "a permission that can't be saved isn't given" {
   with_server(() => {
     start_rollout("", admitted: 1)

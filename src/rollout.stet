@@ -27,7 +27,9 @@ pub type Rollout {
   pub readonly wave: Count = 1,
   pub readonly places: Count,  // It includes those that were taken in earlier waves.
   pub readonly counts: Counts = Counts {},
-  pub readonly soak_end: Int? = none,  // By the State's clock.
+  pub readonly soak_end: Int? = none,  // By its own time.
+  pub readonly paused_at: Int = 0,     // Its own time at its latest pause.
+  pub readonly runs_from: Int = 0,     // The State's clock when its own time went on from there.
 }
   // No more devices have the release than there are places.
   claim @counts.total() <= @places
@@ -47,10 +49,25 @@ pub type Rollout {
       and @policy.soak > 0
       and @counts.succeeded >= @policy.successes_needed(@places))
 
+  // A soak that was over before a pause doesn't outlast it.
+  claim if @phase is :open and @soak_end is some(end) { end >= @paused_at }
+
 pub Rollout is store.Row
 
 pub fn Rollout.new(image: Image, policy: Policy) -> Rollout {
   Rollout { image, policy, places: policy.first }
+}
+
+// Returns the rollout's own time, which measures its soak and its download windows. That's the
+// State's clock, less the seconds in which it was paused. So a pause needn't touch any device's
+// row.
+pub fn Rollout.time(self, clock: Int) -> Int {
+  if @phase is :paused or clock < @runs_from { @paused_at } else { @paused_at + clock - @runs_from }
+}
+
+// Returns where the State's clock will be at the soak's end, or none if no soak is running.
+pub fn Rollout.soak_deadline(self) -> Int? {
+  if @phase is :open { (try @soak_end) - @paused_at + @runs_from } else { none }
 }
 
 pub fn Rollout.has_room(self) -> Bool { @phase.is_live() and @counts.total() < @places }
@@ -111,9 +128,9 @@ pub fn Rollout.recount(edit self, from: Standing, to: Standing, clock: Int) -> V
   counts.add(to, 1)
   verdict = @judge(counts)
   match verdict {
-    some(:halted) => @halt()
+    some(:halted) => @halt(clock)
     some(:widened) => @widen()
-    some(:soaking) => @soak_end = clock + @policy.soak
+    some(:soaking) => @soak_end = @time(clock) + @policy.soak
     none => if not @is_enough(counts) { @soak_end = none }
   }
 
@@ -134,12 +151,12 @@ fn Rollout.is_enough(self, counts: Counts) -> Bool {
 }
 
 // Returns the whole seconds that are left, which is 0 from the soak's end until the wave widens.
-pub fn Rollout.soak_left(self, clock: Int) -> Int? { max((try @soak_end) - clock, 0) }
+pub fn Rollout.soak_left(self, clock: Int) -> Int? { max((try @soak_end) - @time(clock), 0) }
 
 // Widens the wave if its soak is over, and returns whether it did. Like a deadline, the soak's end
 // has to be passed and not just reached.
 pub fn Rollout.end_soak(edit self, clock: Int) -> Bool {
-  is_over = @phase is :open and @soak_end is some(end) and end < clock
+  is_over = @phase is :open and @soak_end is some(end) and end < @time(clock)
   if is_over { @widen() }
   is_over
 }
@@ -150,9 +167,10 @@ fn Rollout.widen(edit self) {
   @soak_end = none
 }
 
-pub fn Rollout.pause(edit self) {
+pub fn Rollout.pause(edit self, clock: Int) {
   require @phase is :open
 
+  @paused_at = @time(clock)
   @phase = :paused
 }
 
@@ -160,21 +178,30 @@ pub fn Rollout.pause(edit self) {
 pub fn Rollout.resume(edit self, clock: Int) {
   require @phase is :paused
 
-  is_due = if @soak_end is some(end) { end < clock } else { @is_enough(@counts) }
+  is_due = if @soak_end is some(end) { end < @paused_at } else { @is_enough(@counts) }
   if is_due { @widen() }
+  @restart_time(clock)
   @phase = :open
 }
 
-pub fn Rollout.halt(edit self) {
+pub fn Rollout.halt(edit self, clock: Int) {
+  @restart_time(clock)
   @phase = :halted
   @soak_end = none
 }
 
-pub fn Rollout.supersede(edit self) {
+pub fn Rollout.supersede(edit self, clock: Int) {
   require @phase.is_live()
 
+  @restart_time(clock)
   @phase = :superseded
   @soak_end = none
+}
+
+// However a pause ends, the next tick doesn't count, since some of its second was spent paused.
+// Otherwise each pause could take up to a second off a soak or a download window.
+fn Rollout.restart_time(edit self, clock: Int) {
+  if @phase is :paused { @runs_from = clock + 1 }
 }
 
 // A rollout never gets stuck: once all of a wave's devices have been heard of, it has widened,

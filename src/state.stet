@@ -21,22 +21,30 @@ pub type Fingerprint = [u8; 32]
 pub data Install {
   release: RolloutKey,
   standing: Standing,
-  deadline: Int?,  // By the State's clock. `State.has_every_deadline` says when it has one.
+
+  // By the rollout's own time while it's downloading, and then by the State's clock.
+  // `State.has_every_deadline` says when it has one.
+  deadline: Int?,
 }
 
-pub data InstallIndexes { deadline: store.Index<Int> }
+pub data InstallIndexes { download: store.Index<(Model, Version, Int)>, silence: store.Index<Int> }
 
 pub InstallIndexes is store.Indexes<InstallKey, Install> {
-  fn add_keys(edit self, _key: InstallKey, install: Install) {
-    if install.deadline is some(deadline) { @deadline.add(deadline) }
+  fn add_keys(edit self, key: InstallKey, install: Install) {
+    deadline = install.deadline else return
+    if install.standing is :downloading {
+      @download.add((key.0, key.1, deadline))
+    } else {
+      @silence.add(deadline)
+    }
   }
 }
 
-pub data RolloutIndexes { soak_end: store.Index<Int> }
+pub data RolloutIndexes { soak: store.Index<Int> }
 
 pub RolloutIndexes is store.Indexes<RolloutKey, Rollout> {
   fn add_keys(edit self, _key: RolloutKey, rollout: Rollout) {
-    if rollout.phase is :open and rollout.soak_end is some(end) { @soak_end.add(end) }
+    if rollout.soak_deadline() is some(deadline) { @soak.add(deadline) }
   }
 }
 
@@ -182,7 +190,7 @@ fn State.supersede(edit self, key: RolloutKey, by: Version, now: Moment) {
 
   var rollout = @rollouts.get(key) else panic("it's the model's newest release")
   if not rollout.phase.is_live() { return }
-  rollout.supersede()
+  rollout.supersede(@clock)
   @rollouts.put(key, rollout)
   @record(key, :superseded(by), rollout, rollout.counts, now)
 }
@@ -198,7 +206,7 @@ pub fn State.halt(edit self, key: RolloutKey, operator: Str, now: Moment) {
 
   var rollout = @rollout_to_steer(key)
   if rollout.phase is :halted { return }
-  rollout.halt()
+  rollout.halt(@clock)
   @rollouts.put(key, rollout)
   @record(key, :halted_by(operator), rollout, rollout.counts, now)
 }
@@ -212,7 +220,7 @@ pub fn State.pause(edit self, key: RolloutKey, operator: Str, now: Moment) {
   var rollout = @rollout_to_steer(key)
   if rollout.phase is :halted { fail Rejection.halted }
   if rollout.phase is :paused { return }
-  rollout.pause()
+  rollout.pause(@clock)
   @rollouts.put(key, rollout)
   @record(key, :paused(operator), rollout, rollout.counts, now)
 }
@@ -326,7 +334,7 @@ pub fn State.admit(edit self, model: Model, serial: Serial, running: Version) ->
     @installs.insert((model, version, serial), Install {
       release: (model, version),
       standing: :downloading,
-      deadline: @clock + rollout.policy.download,
+      deadline: rollout.time(@clock) + rollout.policy.download,
     })
   }
 
@@ -399,18 +407,49 @@ pub fn State.report(edit self, key: InstallKey, outcome: Outcome, now: Moment) f
 
 // ## What time does
 
+// The time that a device's deadline is measured against, or none while a pause holds it.
+pub spec fn State.time_for(self, key: InstallKey) -> Int? {
+  if @installs.row(key)?.standing != some(:downloading) { return @clock }
+  rollout = @rollouts.row((key.0, key.1)) else return none
+  if rollout.phase is :paused { none } else { rollout.time(@clock) }
+}
+
+// Returns a release's own time, unless it's paused.
+fn State.running_time(self, release: RolloutKey) -> Int? {
+  rollout = @rollouts.get(release) else panic("a rollout is never removed")
+  if rollout.phase is :paused { none } else { rollout.time(@clock) }
+}
+
+// Reads one device of each, so it's quick however many are downloading.
+fn State.releases_with_downloads(self) -> List<RolloutKey> {
+  claim every key: InstallKey {
+    if @installs.row(key) is some(Install { standing: :downloading, deadline: some(_), .. }) {
+      result.has((key.0, key.1))
+    }
+  }
+
+  var releases = List<RolloutKey>()
+  loop {
+    rest = @installs.all_by(it => it.download)
+    later = if releases.last() is some(last) { rest.after(last) } else { rest }
+    (model, version, _) = later.limit(1).keys().first() else return releases
+    releases.push((model, version))
+  }
+}
+
 pub fn State.has_deadlines(self) -> Bool {
   // The clock runs whenever a device or a soak is being waited for.
   claim every key: InstallKey {
-    if @installs.row(key)?.deadline is not none { result }
+    if @installs.row(key)?.deadline is not none and @time_for(key) is not none { result }
   }
 
   claim every key: RolloutKey {
     if @rollouts.row(key) is some(it) and it.phase is :open and it.soak_end is not none { result }
   }
 
-  not @installs.all_by(it => it.deadline).limit(1).keys().is_empty()
-    or not @rollouts.all_by(it => it.soak_end).limit(1).keys().is_empty()
+  not @installs.all_by(it => it.silence).limit(1).keys().is_empty()
+    or not @rollouts.all_by(it => it.soak).limit(1).keys().is_empty()
+    or @releases_with_downloads().any(release => @running_time(release) is not none)
 }
 
 pub fn State.tick(edit self) {
@@ -422,7 +461,9 @@ pub fn State.tick(edit self) {
 
 // A deadline has to be passed and not just reached, since its first tick may have come at once.
 pub spec fn State.is_overdue(self, key: InstallKey) -> Bool {
-  @installs.row(key)?.deadline is some(deadline) and deadline < @clock
+  @installs.row(key)?.deadline is some(deadline)
+    and @time_for(key) is some(time)
+    and deadline < time
 }
 
 pub fn State.overdue(self, limit: Size) -> List<InstallKey> {
@@ -433,7 +474,27 @@ pub fn State.overdue(self, limit: Size) -> List<InstallKey> {
     every key: InstallKey { not @is_overdue(key) }
   }
 
-  @installs.all_by(it => it.deadline).before(@clock).limit(limit).keys()
+  var found = @installs.all_by(it => it.silence).before(@clock).limit(limit).keys()
+  for release in @releases_with_downloads() {
+    found.append(@overdue_downloads(release, limit - found.size))
+  }
+
+  found
+}
+
+fn State.overdue_downloads(self, release: RolloutKey, limit: Int) -> List<InstallKey> {
+  claim every key in result { @is_overdue(key) }
+  claim if result.is_empty() and limit > 0 {
+    every key: InstallKey {
+      if (key.0, key.1) == release and @installs.row(key)?.standing == some(:downloading) {
+        not @is_overdue(key)
+      }
+    }
+  }
+
+  time = @running_time(release) else return []
+  downloads = @installs.all_by(it => it.download).under(release)
+  downloads.before((release.0, release.1, time)).limit(limit).keys()
 }
 
 // An overdue device that never asked to install loses its place, and one that did counts as silent.
@@ -455,10 +516,17 @@ pub fn State.expire(edit self, key: InstallKey, now: Moment) {
 
   claim @differs_only_in_install(old self, key)
 
-  // It may have called since it was found to be overdue.
-  if not (@installs.get(key)?.deadline is some(due) and due < @clock) { return }
-
+  // It may have called, or its release been paused, since it was found to be overdue.
+  due = @installs.get(key)?.deadline else return
   (install, rollout) = @rows_of(key)
+  time: Int? = if install.standing is :downloading {
+    @running_time(install.release)
+  } else {
+    @clock
+  }
+
+  if not (time is some(reached) and due < reached) { return }
+
   match install.standing {
     :downloading => {
       var freed = copy rollout
@@ -473,7 +541,7 @@ pub fn State.expire(edit self, key: InstallKey, now: Moment) {
 
 pub spec fn State.has_soaked(self, key: RolloutKey) -> Bool {
   rollout = @rollouts.row(key) else return false
-  rollout.phase is :open and rollout.soak_end is some(end) and end < @clock
+  rollout.phase is :open and rollout.soak_end is some(end) and end < rollout.time(@clock)
 }
 
 pub fn State.soaked(self, limit: Size) -> List<RolloutKey> {
@@ -484,7 +552,7 @@ pub fn State.soaked(self, limit: Size) -> List<RolloutKey> {
     every key: RolloutKey { not @has_soaked(key) }
   }
 
-  @rollouts.all_by(it => it.soak_end).before(@clock).limit(limit).keys()
+  @rollouts.all_by(it => it.soak).before(@clock).limit(limit).keys()
 }
 
 // Widens a wave whose soak is over, unless that has changed since it was found.

@@ -172,8 +172,8 @@ test "a report that comes just before the timekeeper acts isn't undone" {
 }
 
 // Lamp a has succeeded, which began a soak of five seconds.
-fn soaking() -> State {
-  var state = State {}
+fn soaking(clock: Int = 0) -> State {
+  var state = State { clock }
   state.publish(release, image, Policy { first: 1, soak: 5 }, "ann", now)
   _ = state.admit("lamp", "a", Version { ..version, major: 1 })
   state.permit(key("a"), now)
@@ -191,13 +191,13 @@ test "a wave can't widen until its soak has passed" {
 }
 
 test "a soak's end can't be moved" {
-  var after = soaking()
+  var after = soaking(clock: 1)
   _ = after.rollouts.update(release, rollout => {
-    _ = rollout.recount(:succeeded, :installing, clock: 0)
-    _ = rollout.recount(:installing, :succeeded, clock: each(-1, 1))
+    _ = rollout.recount(:succeeded, :installing, clock: 1)
+    _ = rollout.recount(:installing, :succeeded, clock: each(0, 2))
   })
 
-  expect broken_rule(soaking(), after) == "a wave soaks in full"
+  expect broken_rule(soaking(clock: 1), after) == "a wave soaks in full"
 }
 
 test "a failure that comes just before the timekeeper ends a soak keeps the wave from widening" {
@@ -234,4 +234,36 @@ test "a RESUME that widens has to record both" {
 
   after.decisions.remove(("lamp", version, each(2, 3)))
   expect broken_rule(before, after) == "each decision is recorded"
+}
+
+test "a pause that comes just before the timekeeper acts keeps a device's place" {
+  var before = under_way()
+  before.clock = two_places.download + 1
+  expect before.overdue(9) == [key("a")]
+  before.pause(release, "ann", now)
+  before.expire(key("a"), now)
+  expect before.standing_of(key("a")) == some(:downloading)
+  expect before.overdue(9).is_empty() and not before.has_deadlines()
+
+  var after = copy before
+  after.installs.remove(key("a"))
+  expect broken_rule(before, after) == "a pause holds the places"
+}
+
+test "a pause that comes just before the timekeeper ends a soak holds the wave until RESUME" {
+  var before = soaking()
+  before.clock = 6
+  before.pause(release, "ann", now)
+  before.end_soak(release, now)
+  expect before.rollouts.get(release)?.wave == some(1) and not before.has_deadlines()
+
+  var after = copy before
+  after.resume(release, "ann", now)
+  expect after.rollouts.get(release)?.wave == some(2) and broken_rule(before, after) is none
+}
+
+test "a release's time can't be set" {
+  var after = soaking()
+  _ = after.rollouts.update(release, rollout => rollout.pause(clock: 3))
+  expect broken_rule(soaking(), after) == "only a pause stops a release's time"
 }

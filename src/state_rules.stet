@@ -51,6 +51,9 @@ pub State is saved_state.Stored {
     kept_clock = tx.keeps_rule("the clock only ticks", 0 <= after.clock - before.clock <= 1)
     proved require kept_clock
 
+    kept_time = tx.keeps_rule("only a pause stops a release's time", time_is_kept(before, after))
+    proved require kept_time
+
     kept_history = tx.keeps_rule("a decision is never changed", history_is_fixed(before, after))
     proved require kept_history
 
@@ -67,6 +70,7 @@ pub State is saved_state.Stored {
     if not tx.skips_proof {
       proved require if before.only_newest_is_live() { after.only_newest_is_live() }
       proved require if before.only_newest_is_live() { halted_models_get_nothing(before, after) }
+      proved require pauses_use_no_time(before, after)
       proved require if before.has_every_deadline() { after.has_every_deadline() }
     }
   }
@@ -99,13 +103,24 @@ spec fn halted_models_get_nothing(before: State, after: State) -> Bool {
   }
 }
 
+// The harm: a soak or a download window is used up faster than the clock, or at all during a pause.
+spec fn pauses_use_no_time(before: State, after: State) -> Bool {
+  every key: RolloutKey {
+    if before.rollouts.row(key) is some(was) and after.rollouts.row(key) is some(now) {
+      used = now.time(after.clock) - was.time(before.clock)
+      0 <= used <= (if was.phase is :paused { 0 } else { after.clock - before.clock })
+    }
+  }
+}
+
 // A device has a deadline just while it's downloading or installing, and it's never further off
-// than its release allows for that. So no device can be waited for indefinitely.
+// than its release allows for that. So no device can be waited for indefinitely, outside a pause.
 pub spec fn State.has_every_deadline(self) -> Bool {
   every key: InstallKey {
     if @installs.row(key) is some(install) {
       @rollouts.row((key.0, key.1)) is some(rollout) and match install.standing {
-        :downloading => install.deadline is some(due) and due <= @clock + rollout.policy.download
+        :downloading =>
+          install.deadline is some(due) and due <= rollout.time(@clock) + rollout.policy.download
         :installing => install.deadline is some(due) and due <= @clock + rollout.policy.silence
         :silent | :succeeded | :failed => install.deadline is none
       }
@@ -136,11 +151,12 @@ fn soaks_are_served(before: State, after: State) -> Bool {
     now = new_row else return false
     was = old_row else return now.soak_end is none
     if now.places != was.places {
-      is_served = was.soak_end is some(end) and end < before.clock
+      is_served = was.soak_end is some(end) and end < was.time(before.clock)
       return now.soak_end is none and (was.policy.soak == 0 or is_served)
     }
 
-    now.soak_end is none or now.soak_end == some(was.soak_end else (after.clock + now.policy.soak))
+    now.soak_end is none
+      or now.soak_end == some(was.soak_end else (now.time(after.clock) + now.policy.soak))
   })
 }
 
@@ -175,10 +191,10 @@ fn permits_are_open(before: State, after: State) -> Bool {
   })
 }
 
-// No device takes a place in a paused release.
+// No device takes or loses a place in a paused release.
 fn pauses_hold_places(before: State, after: State) -> Bool {
-  after.installs.all_changes(before.installs, ((model, version, _), was, _) => {
-    was is not none or before.rollouts.get((model, version))?.phase != some(:paused)
+  after.installs.all_changes(before.installs, ((model, version, _), was, now) => {
+    (was is none) == (now is none) or before.rollouts.get((model, version))?.phase != some(:paused)
   })
 }
 
@@ -230,10 +246,10 @@ fn deadlines_are_fixed(before: State, after: State) -> Bool {
   after.installs.all_changes(before.installs, ((model, version, _), was, now) => {
     install = now else return true
     if was?.standing == some(install.standing) { return install.deadline == was?.deadline }
-    policy = after.rollouts.get((model, version))?.policy else return false
+    rollout = after.rollouts.get((model, version)) else return false
     match install.standing {
-      :downloading => install.deadline == some(after.clock + policy.download)
-      :installing => install.deadline == some(after.clock + policy.silence)
+      :downloading => install.deadline == some(rollout.time(after.clock) + rollout.policy.download)
+      :installing => install.deadline == some(after.clock + rollout.policy.silence)
       :silent | :succeeded | :failed => install.deadline is none
     }
   })
@@ -241,9 +257,24 @@ fn deadlines_are_fixed(before: State, after: State) -> Bool {
 
 // A device only loses its place, or counts as silent, once its deadline has passed.
 fn deadlines_bind(before: State, after: State) -> Bool {
-  after.installs.all_changes(before.installs, (_, was, now) => {
+  after.installs.all_changes(before.installs, ((model, version, _), was, now) => {
     is_given_up = now is none or (now?.standing == some(:silent) and was?.standing != some(:silent))
-    not is_given_up or (was?.deadline is some(deadline) and deadline < before.clock)
+    if not is_given_up { return true }
+    deadline = was?.deadline else return false
+    if was?.standing != some(:downloading) { return deadline < before.clock }
+    before.rollouts.get((model, version)) is some(rollout) and deadline < rollout.time(before.clock)
+  })
+}
+
+// A pause stops a release's time where it is, and it goes on from there with the first whole second
+// after the pause. Nothing else sets it.
+fn time_is_kept(before: State, after: State) -> Bool {
+  after.rollouts.all_changes(before.rollouts, (_, old_row, new_row) => {
+    now = new_row else return false
+    was = old_row else return now.paused_at == 0 and now.runs_from == 0
+    ends_pause = was.phase is :paused and now.phase is not :paused
+    now.paused_at == (if now.phase is :paused { was.time(before.clock) } else { was.paused_at })
+      and now.runs_from == (if ends_pause { after.clock + 1 } else { was.runs_from })
   })
 }
 
