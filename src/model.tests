@@ -14,6 +14,19 @@ data Release {
   places: Int,
   phase: Text = "open",
   visits: Map<Text, Visit> = Map(),
+  enough_since: Int? = none,
+  paused_seconds: Set<Int> = Set(),  // Those in which it was paused at all.
+}
+
+fn Release.has_ended(self) -> Bool { @phase is "halted" | "superseded" }
+
+fn Release.seconds_open(self, from: Int, to: Int) -> Int {
+  to - from - @paused_seconds.count(second => from <= second < to)
+}
+
+fn Release.soak_left(self, time: Int) -> Int? {
+  if @has_ended() or @policy.soak == 0 { return none }
+  @policy.soak - @seconds_open(try @enough_since, time)
 }
 
 fn Release.tally(self, time: Int) -> Counts {
@@ -34,31 +47,44 @@ fn Release.tally(self, time: Int) -> Counts {
 }
 
 fn Release.settle(edit self, time: Int) {
-  Policy { first, growth, tolerance, download, .. } = @policy
-  @visits.retain(
-    (_, visit) => visit.permitted_at is not none or time - visit.admitted_at <= download
-  )
-  if @phase != "open" { return }
+  Policy { first, growth, tolerance, download, soak, .. } = @policy
+  if @phase == "paused" { @paused_seconds.add(time) }
+  for serial, visit in copy @visits {
+    if visit.permitted_at is none and @seconds_open(visit.admitted_at, time) > download {
+      @visits.swap_remove(serial)
+    }
+  }
+
+  if @has_ended() { return }
   Counts { succeeded, failed, silent, .. } = @tally(time)
   if (failed + silent) * 100 > tolerance * max(succeeded + failed + silent, first) {
     @phase = "halted"
   } else if succeeded * 100 >= (100 - tolerance) * @places {
-    @places *= growth
+    since = @enough_since else time
+    is_due = @phase == "open" and (soak == 0 or @seconds_open(since, time) > soak)
+    @enough_since = if is_due { none } else { since }
+    if is_due { @places *= growth }
+  } else {
+    @enough_since = none
   }
 }
 
 fn Release.check(edit self, serial: Str, running: u16, time: Int) -> Text {
   if @major <= running { return "nothing_newer" }
-  if @phase != "open" { return @phase }
-  if not @visits.has(serial) and @visits.size >= @places { return "wave_full" }
+  if @has_ended() { return @phase }
+  if not @visits.has(serial) and (@visits.size >= @places or @phase == "paused") {
+    return "wave_full"
+  }
+
   visit = @visits.get_or_insert(serial, Visit { admitted_at: time })
   if visit.said.is_empty() { "offer {@major}" } else { "reported" }
 }
 
 fn Release.install(edit self, serial: Str, time: Int) -> Text {
-  if @phase != "open" { return @phase }
+  if @has_ended() { return @phase }
   edit visit = @visits.get(serial) else return "not_admitted"
   if not visit.said.is_empty() { return "reported" }
+  if visit.permitted_at is none and @phase == "paused" { return "wave_full" }
   if visit.permitted_at is none { visit.permitted_at = time }
   "ok"
 }
@@ -83,15 +109,32 @@ fn World.publish(edit self, model: Model) {
     tolerance: sim.one_of([0, 25, 34, 49]),
     download: 1 + Sim.below(3),
     silence: 1 + Sim.below(3),
+    soak: Sim.below(3),
   }
 
   major = u16(@releases.size + 1)
   @state.publish((model, version(major)), Image { size: 1, digest: [0; 32] }, policy, "ann", now)
   for edit release in @releases {
-    if release.model == model and release.phase == "open" { release.phase = "superseded" }
+    if release.model == model and not release.has_ended() { release.phase = "superseded" }
   }
 
   @releases.push(Release { model, major, policy, places: policy.first })
+}
+
+// An operator pauses or resumes a model's newest release.
+fn World.steer(edit self, model: Model, phase: Str) {
+  edit release =
+    @releases.last_where(it => it.model == model) else panic("each model has a release")
+  key = (copy model, version(release.major))
+  answer = {
+    if phase == "paused" { @state.pause(key, "ann", now) } else { @state.resume(key, "ann", now) }
+    "ok"
+  } catch e {
+    e.name
+  }
+
+  expect answer == if release.has_ended() { "halted" } else { "ok" }
+  if not release.has_ended() { release.phase = phase }
 }
 
 // A device usually takes the next step, and sometimes any step with any of its model's releases.
@@ -141,6 +184,7 @@ fn World.tick(edit self) {
   @time += 1
   @state.tick()
   for key in @state.overdue(1_000) { @state.expire(key, now) }
+  for key in @state.soaked(1_000) { @state.end_soak(key, now) }
 }
 
 test "the State agrees with the model" {
@@ -148,11 +192,13 @@ test "the State agrees with the model" {
     var world = World {}
     models: [Model] = ["lamp", "lamp2"]
     for model in models { world.publish(model) }
-    for _ in 0..200 {
+    for _ in 0..220 {
       model = sim.one_of(models)
       match Sim.below(100) {
         0..=1 => world.publish(model)
         2..=7 => world.tick()
+        8..=9 => world.steer(model, "paused")
+        10..=17 => world.steer(model, "open")
         else => world.call(model, Serial("{Sim.below(10)}"))
       }
 
@@ -160,6 +206,7 @@ test "the State agrees with the model" {
         release.settle(world.time)
         rollout = world.state.rollouts.get((release.model, version(release.major)))
           else panic("it was published")
+        expect rollout.soak_left(world.state.clock) == release.soak_left(world.time)
         expect rollout.counts == release.tally(world.time)
         expect rollout.phase.name == release.phase and rollout.places == release.places
       }
