@@ -26,6 +26,31 @@ def check_three_models():
         assert phase == "halted" and counts["places"] == 20 and 3 <= counts[standing] <= 20, counts
 
 
+def check_pause_with_many_downloads():
+    assert command(f"PUBLISH fan 2.0.0 small.bin first={DEVICES} download=3s") == ["OK"]
+    run_fleet(("fan", str(serial), asking(CHECK, V1, OFFER)) for serial in range(DEVICES))
+    assert command("PAUSE fan 2.0.0") == ["OK"]
+    paused = status("fan")
+    assert paused[1]["downloading"] > 0
+
+    # Another model's soak runs its course meanwhile.
+    assert command("PUBLISH bell 2.0.0 small.bin first=1 soak=4s") == ["OK"]
+    started = time.monotonic()
+    run_fleet([("bell", "a", device(SUCCEEDED))])
+    wait_until(lambda: status("bell")[1]["wave"] == 2)
+    assert time.monotonic() - started >= 4 and status("fan") == paused
+
+    assert command("RESUME fan 2.0.0") == ["OK"]
+    wait_until(lambda: status("fan")[1]["downloading"] == 0)
+
+
+def wait_until(is_done):
+    deadline = time.monotonic() + 60
+    while not is_done():
+        assert time.monotonic() < deadline, "the rollout is stuck"
+        time.sleep(0.1)
+
+
 def check_largest_image():
     with open("images/large.bin", "wb") as file:
         for _ in range(256):
@@ -55,6 +80,7 @@ write_small_image()
 server = start_server()
 try:
     check_three_models()
+    check_pause_with_many_downloads()
     check_largest_image()
 
     history, lamps = command("HISTORY plug 2.0.0"), status("lamp")

@@ -33,7 +33,7 @@ def command(line):
 
 def status(model):
     _, _, phase, *figures = command(f"STATUS {model}")[-1].split()
-    return phase, {name: int(value) for name, value in (f.split("=") for f in figures)}
+    return phase, {name: int(value.rstrip("s")) for name, value in (f.split("=") for f in figures)}
 
 
 def sign(key, message):

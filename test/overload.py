@@ -45,10 +45,11 @@ def check_floods():
 def check_halts_when_memory_is_full():
     crowd = "m" * 64
     for model, options in [("fails", "first=1"), ("quiet", "first=1 silence=5s"), ("hand", ""),
-                           (crowd, "first=1000000")]:
+                           ("soaks", "first=1 soak=2s"), (crowd, "first=1000000")]:
         assert command(f"PUBLISH {model} 2.0.0 small.bin {options}") == ["OK"]
     caller, refused = Caller(), []
     caller.ask("fails", "a", device(None))
+    caller.ask("soaks", "a", device(None))
     caller.ask("quiet", "a", asking(CHECK, V1, OFFER))
 
     def take_place():
@@ -68,7 +69,11 @@ def check_halts_when_memory_is_full():
     caller.ask("quiet", "a", asking(INSTALL, V2, PERMITTED))
     caller.ask("fails", "a", asking(FAILED, V2, RECORDED))
     assert command("HALT hand 2.0.0") == ["OK"]
+    assert command(f"PAUSE {crowd} 2.0.0") == ["OK"] and status(crowd)[0] == "paused"
+    caller.ask("soaks", "a", asking(SUCCEEDED, V2, RECORDED))
     time.sleep(7)
+    assert status("soaks")[1]["wave"] == 2
+    assert command(f"RESUME {crowd} 2.0.0") == ["OK"] and status(crowd)[0] == "open"
     for model, failed, silent in [("fails", 1, 0), ("quiet", 0, 1), ("hand", 0, 0)]:
         phase, counts = status(model)
         assert (phase, counts["failed"], counts["silent"]) == ("halted", failed, silent), counts
