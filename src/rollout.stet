@@ -62,7 +62,13 @@ pub fn Rollout.new(image: Image, policy: Policy) -> Rollout {
 // State's clock, less the seconds in which it was paused. So a pause needn't touch any device's
 // row.
 pub fn Rollout.time(self, clock: Int) -> Int {
+  claim result == @exact_time(clock)
+
   if @phase is :paused or clock < @runs_from { @paused_at } else { @paused_at + clock - @runs_from }
+}
+
+pub spec fn Rollout.exact_time(self, clock: Int) -> Int {
+  @paused_at + if @phase is :paused { 0 } else { max(clock - @runs_from, 0) }
 }
 
 // Returns where the State's clock will be at the soak's end, or none if no soak is running.

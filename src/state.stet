@@ -27,13 +27,23 @@ pub data Install {
   deadline: Int?,
 }
 
-pub data InstallIndexes { download: store.Index<(Model, Version, Int)>, silence: store.Index<Int> }
+// Downloads are indexed by release, since each has its own time. That's one text, because the
+// prover couldn't follow a range over an index key of three parts.
+fn name_of(model: Model, version: Version) -> Text {
+  "{version.major}.{version.minor}.{version.patch}.{model}"
+}
+
+proof fn names_differ(a: RolloutKey, b: RolloutKey) {
+  claim if name_of(a.0, a.1) == name_of(b.0, b.1) { a == b }
+}
+
+pub data InstallIndexes { download: store.Index<(Text, Int)>, silence: store.Index<Int> }
 
 pub InstallIndexes is store.Indexes<InstallKey, Install> {
   fn add_keys(edit self, key: InstallKey, install: Install) {
     deadline = install.deadline else return
     if install.standing is :downloading {
-      @download.add((key.0, key.1, deadline))
+      @download.add((name_of(key.0, key.1), deadline))
     } else {
       @silence.add(deadline)
     }
@@ -411,7 +421,7 @@ pub fn State.report(edit self, key: InstallKey, outcome: Outcome, now: Moment) f
 pub spec fn State.time_for(self, key: InstallKey) -> Int? {
   if @installs.row(key)?.standing != some(:downloading) { return @clock }
   rollout = @rollouts.row((key.0, key.1)) else return none
-  if rollout.phase is :paused { none } else { rollout.time(@clock) }
+  if rollout.phase is :paused { none } else { rollout.exact_time(@clock) }
 }
 
 // Returns a release's own time, unless it's paused.
@@ -420,21 +430,22 @@ fn State.running_time(self, release: RolloutKey) -> Int? {
   if rollout.phase is :paused { none } else { rollout.time(@clock) }
 }
 
-// Reads one device of each, so it's quick however many are downloading.
-fn State.releases_with_downloads(self) -> List<RolloutKey> {
+fn State.has_downloads(self) -> Bool {
+  not @installs.all_by(it => it.download).limit(1).keys().is_empty()
+}
+
+fn State.has_running_download(self, release: RolloutKey) -> Bool {
   claim every key: InstallKey {
-    if @installs.row(key) is some(Install { standing: :downloading, deadline: some(_), .. }) {
-      result.has((key.0, key.1))
-    }
+    if @is_downloading(key, release) and @time_for(key) is not none { result }
   }
 
-  var releases = List<RolloutKey>()
-  loop {
-    rest = @installs.all_by(it => it.download)
-    later = if releases.last() is some(last) { rest.after(last) } else { rest }
-    (model, version, _) = later.limit(1).keys().first() else return releases
-    releases.push((model, version))
-  }
+  downloads = @installs.all_by(it => it.download).under(name_of(release.0, release.1))
+  not downloads.limit(1).keys().is_empty() and @running_time(release) is not none
+}
+
+spec fn State.is_downloading(self, key: InstallKey, release: RolloutKey) -> Bool {
+  (key.0, key.1) == release
+    and @installs.row(key) is some(Install { standing: :downloading, deadline: some(_), .. })
 }
 
 pub fn State.has_deadlines(self) -> Bool {
@@ -449,7 +460,7 @@ pub fn State.has_deadlines(self) -> Bool {
 
   not @installs.all_by(it => it.silence).limit(1).keys().is_empty()
     or not @rollouts.all_by(it => it.soak).limit(1).keys().is_empty()
-    or @releases_with_downloads().any(release => @running_time(release) is not none)
+    or (@has_downloads() and @rollouts.all().keys().any(release => @has_running_download(release)))
 }
 
 pub fn State.tick(edit self) {
@@ -475,7 +486,19 @@ pub fn State.overdue(self, limit: Size) -> List<InstallKey> {
   }
 
   var found = @installs.all_by(it => it.silence).before(@clock).limit(limit).keys()
-  for release in @releases_with_downloads() {
+  if not @has_downloads() { return found }
+  releases = @rollouts.all().keys()
+  for done, release in releases {
+    invariant every key in found { @is_overdue(key) }
+    invariant if found.is_empty() and limit > 0 {
+      every key: InstallKey {
+        if @is_overdue(key) {
+          @installs.row(key)?.standing == some(:downloading)
+            and every i in 0..done { releases[i] != (key.0, key.1) }
+        }
+      }
+    }
+
     found.append(@overdue_downloads(release, limit - found.size))
   }
 
@@ -485,16 +508,28 @@ pub fn State.overdue(self, limit: Size) -> List<InstallKey> {
 fn State.overdue_downloads(self, release: RolloutKey, limit: Int) -> List<InstallKey> {
   claim every key in result { @is_overdue(key) }
   claim if result.is_empty() and limit > 0 {
-    every key: InstallKey {
-      if (key.0, key.1) == release and @installs.row(key)?.standing == some(:downloading) {
-        not @is_overdue(key)
-      }
-    }
+    every key: InstallKey { not (@is_downloading(key, release) and @is_overdue(key)) }
   }
 
   time = @running_time(release) else return []
-  downloads = @installs.all_by(it => it.download).under(release)
-  downloads.before((release.0, release.1, time)).limit(limit).keys()
+  keys = @downloads_before(name_of(release.0, release.1), time, limit)
+  prove every key in keys { (key.0, key.1) == release } by { names_differ((key.0, key.1), release) }
+  keys
+}
+
+spec fn State.is_due_before(self, key: InstallKey, name: Text, time: Int) -> Bool {
+  @installs.row(key) is some(Install { standing: :downloading, deadline: some(due), .. })
+    and due < time
+    and name_of(key.0, key.1) == name
+}
+
+pub fn State.downloads_before(self, name: Text, time: Int, limit: Int) -> List<InstallKey> {
+  claim every key in result { @is_due_before(key, name, time) }
+  claim if result.is_empty() and limit > 0 {
+    every key: InstallKey { not @is_due_before(key, name, time) }
+  }
+
+  @installs.all_by(it => it.download).before((name, time)).under(name).limit(limit).keys()
 }
 
 // An overdue device that never asked to install loses its place, and one that did counts as silent.
@@ -541,7 +576,7 @@ pub fn State.expire(edit self, key: InstallKey, now: Moment) {
 
 pub spec fn State.has_soaked(self, key: RolloutKey) -> Bool {
   rollout = @rollouts.row(key) else return false
-  rollout.phase is :open and rollout.soak_end is some(end) and end < rollout.time(@clock)
+  rollout.phase is :open and rollout.soak_end is some(end) and end < rollout.exact_time(@clock)
 }
 
 pub fn State.soaked(self, limit: Size) -> List<RolloutKey> {

@@ -107,7 +107,7 @@ spec fn halted_models_get_nothing(before: State, after: State) -> Bool {
 spec fn pauses_use_no_time(before: State, after: State) -> Bool {
   every key: RolloutKey {
     if before.rollouts.row(key) is some(was) and after.rollouts.row(key) is some(now) {
-      used = now.time(after.clock) - was.time(before.clock)
+      used = now.exact_time(after.clock) - was.exact_time(before.clock)
       0 <= used <= (if was.phase is :paused { 0 } else { after.clock - before.clock })
     }
   }
@@ -119,8 +119,8 @@ pub spec fn State.has_every_deadline(self) -> Bool {
   every key: InstallKey {
     if @installs.row(key) is some(install) {
       @rollouts.row((key.0, key.1)) is some(rollout) and match install.standing {
-        :downloading =>
-          install.deadline is some(due) and due <= rollout.time(@clock) + rollout.policy.download
+        :downloading => install.deadline is some(due)
+          and due <= rollout.exact_time(@clock) + rollout.policy.download
         :installing => install.deadline is some(due) and due <= @clock + rollout.policy.silence
         :silent | :succeeded | :failed => install.deadline is none
       }
