@@ -39,7 +39,7 @@ A reply is `FA`, a kind, its body, and a tag. The tag is of those three followed
 | Reason | |
 |-|-|
 | 1 `nothing_newer` | The model has no release that's newer than what's running |
-| 2 `wave_full` | Check again later |
+| 2 `wave_full` | The wave has no free place, or the release is paused. Ask again later. If it answers `install`, the device keeps its place |
 | 3 `halted` | The release is halted for this model |
 | 4 `superseded` | There's a newer release, so check again |
 | 5 `not_admitted` | The device has no place in that release, or has lost it. Check again, and keep the blocks |
@@ -54,3 +54,4 @@ A reply is `FA`, a kind, its body, and a tag. The tag is of those three followed
 3. Compare the image's SHA-256 with the offer's.
 4. Send `install`, and on `permitted`, install at once. Never save a permission for later.
 5. After restarting, send `succeeded` or `failed` until it's `recorded`.
+6. If a fault shows later, send `failed`, however long ago the success was. It replaces that success. A wave may soak before it widens to wait for such reports, and a soak can't notice a device that dies without sending one.

@@ -32,14 +32,14 @@ Build the two programs with `stet build` and `stet build src/device`. Then, in b
     console 'HISTORY lamp 2.0.0'
     kill $!
 
-Keep FLEET_KEY safe, since every device's key comes from it. A data folder belongs to the key that it's first started with, and saves a fingerprint of it. With any other key the server exits with 2 before it listens. A folder from a build without fingerprints takes the key of its next start, and that build then won't open it, so back it up first.
+Keep FLEET_KEY safe, since every device's key comes from it. A data folder belongs to the key that it's first started with, and saves a fingerprint of it. With any other key the server exits with 2 before it listens. A folder from a build without fingerprints takes the key of its next start, and that build then won't open it, so back it up first. A folder from before soaks and pauses opens as it was, with no soak, and going back needs a backup too.
 
 OPERATORS is a list of `name:token`, with commas between. The client needs a folder of its own with room for the image twice, and an update fails if another is using that folder. It exits with 0 when it's done, 3 if the server said no, 2 for a bad setting, and 1 for a failure. Install VERSION.bin only straight after an update that exits with 0, and then remove it. The client never does, even once that release is halted.
 
 ## How a release rolls out
 Each model has its own rollout, with its own waves and counts. The first devices to call take the open wave's places. Each downloads, asks for permission, installs and reports.
 
-- **It widens** when all but `tolerance` percent of its places have reported success. The places, which include those of earlier waves, are then multiplied by `growth`. By default that's 18 of 20, then 90 of 100, then 450 of 500, and so on.
+- **It widens** when all but `tolerance` percent of its places have reported success, and it has soaked. The places, which include those of earlier waves, are then multiplied by `growth`. By default that's 18 of 20, then 90 of 100, then 450 of 500, and so on.
 - **It halts** for good when over `tolerance` percent of the devices that have reported or gone silent are failed or silent. While those are fewer than `first`, it's a percentage of `first`, so by default the third failure halts.
 
 **The tolerance is of the whole release, so a later wave's own share of failures can be far higher,** most of all with a small growth and a large tolerance. With `first=100 growth=2 tolerance=49` and a perfect first wave, the second widens on 2 successes and 90 failures. With the defaults it needs 70 of its own 80.
@@ -51,6 +51,19 @@ Each model has its own rollout, with its own waves and counts. The first devices
 | `tolerance` | 10 | From 0 to 49 |
 | `download` | 1h | A device that hasn't asked to install by then gives up its place, and isn't counted |
 | `silence` | 30m | A device that hasn't reported this long after its first permission counts as silent, until it does |
+| `soak` | 0s | How long a wave has to keep enough successes before it widens, up to a year |
+
+### Soaking
+With a `soak`, each wave begins to soak when it has the successes that it needs, and widens by itself once the whole soak has passed. Everything else goes on meanwhile. If a failure replaces a success and leaves too few, the soak is off, and it begins again in full when there are enough. Like a deadline, it only counts the time in which the server is running and can save. STATUS shows the whole seconds left, as ` soak_left=90s`.
+
+A device may report a failure long after its success, and that's what a soak waits for. **It can't notice a device that dies without doing so,** which still counts as a success.
+
+### Pausing
+PAUSE holds a release until RESUME, across restarts too, and STATUS shows it as `paused`.
+
+- A check that would have taken a place, and an install that would have been a device's first permission, get `wave_full`. Every other request is answered as if it were open, so downloads can finish.
+- The soak and the download windows stand still, and the wave never widens. With no soak, RESUME widens it at once if it has enough successes.
+- Reports are counted and silence windows run on, so it can still halt. HALT and a newer PUBLISH end it as usual.
 
 ## The console
 It listens on 127.0.0.1, and the first line has to be `AUTH token`. A reply is `OK`, `OK n` followed by n lines, or `ERR word explanation`. After `ERR down` or no reply, the command may or may not have been saved, and it's safe to send again.
@@ -59,12 +72,14 @@ It listens on 127.0.0.1, and the first line has to be `AUTH token`. A reply is `
 |-|-|
 | `PUBLISH model version file [option=value …]` | Starts a rollout of a file in the images folder, of up to 256 MiB, and ends the model's last one. Send it once for each model |
 | `HALT model version` | Halts a model by hand. It has to name the model's newest release, which may be halted already |
+| `PAUSE model version` | Pauses the model's newest release, which may be paused already. A halted one gets `ERR halted` |
+| `RESUME model version` | Opens it again, if it's paused. A halted one gets `ERR halted` |
 | `STATUS [model]` | Each rollout's counts, beside the successes that it needs and the failures that it allows |
 | `HISTORY model version` | Each decision, with its time, who made it and the counts at that moment |
 | `KEY model serial` | The key to build into that device |
 
 ## A damaged image
-At each start, the server checks every open release's copy in the data folder. If one is missing, unreadable or changed, it logs the model, the version and the file to restore. While that release is open, its STATUS line ends with ` image=damaged`, and devices get `busy` in place of an offer or a block, and take no place. Installs, reports and deadlines go on. Restore the file and restart, or publish a newer version. Damage that comes later is only found at the next start.
+At each start, the server checks every open or paused release's copy in the data folder. If one is missing, unreadable or changed, it logs the model, the version and the file to restore. While that release is open or paused, its STATUS line ends with ` image=damaged`, and devices get `busy` in place of an offer or a block, and take no place. Installs, reports and deadlines go on. Restore the file and restart, or publish a newer version. Damage that comes later is only found at the next start.
 
 ## Replayed datagrams
 Once the server has answered a datagram, a copy of it changes nothing, even after a restart. It remembers up to 65,536 datagrams in about 2 MB, apart from requests for blocks, and only forgets one when it ends the pass that it came with. When that memory fills, it looks for a device that's flooding it, and ends just that one's passes. Otherwise every device needs a new pass, which costs it one `retry`. Downloads go on with their old ones.
@@ -72,29 +87,31 @@ Once the server has answered a datagram, a copy of it changes nothing, even afte
 ## What's proved
 **Of every change that the server saves,** including any that's added later:
 - A wave widens only when enough of its places have reported success, and never has more devices than places.
-- A halt is either on record as an operator's, or else the rollout's own counts are over the tolerance. An open rollout is never left past either mark, so a wave can't stay undecided once all its places are heard of.
-- Only a model's newest release can be open, and one that's halted or superseded stays so. No device of a halted model takes a place or newly gains permission, in any release.
+- With a soak, a wave widens only after it has had enough successes for more ticks of the clock than the soak has seconds. No tick during a pause counts toward a soak or a download window.
+- While a release is paused, no device takes a place, loses one or gains its first permission, and the wave doesn't widen.
+- A halt is either on record as an operator's, or else the rollout's own counts are over the tolerance. An open or paused rollout is never left over the tolerance, and an open one with enough successes is soaking. So an open wave whose places are all heard of has widened, halted or begun to soak.
+- Only a model's newest release can be open or paused, and one that's halted or superseded stays so. No device of a halted model takes a place or newly gains permission, in any release.
 - Each count equals the number of devices with that standing. A device has one standing in a release, and once it has had permission, it's never forgotten or sent back to be counted again.
 - A device has a deadline just while it's downloading or installing. It gets the whole window, asking again doesn't move it, and it isn't given up on before the deadline has passed.
-- Each publication, widening, halt and supersession is recorded once, with its time, its wave and the counts at that moment. Nothing else is recorded, and a record never changes.
+- Each publication, start of a soak, widening, pause, resumption, halt and supersession is recorded once, with its time, its wave and the counts at that moment. Nothing else is recorded, and a record never changes.
 - The fleet key's fingerprint never changes once it's saved.
 
 **Of each request from a device:**
 - It's only acted on if it's signed with the key of the device that it names and has its address's pass. Without that signature it gets no reply.
 - A request for a block changes nothing. Any other is shown to the memory of datagrams before it gets any reply, and is only acted on if the memory finds it fresh. The memory finds a datagram fresh at most once, stays within its bound, and accepts the newest pass with any datagram that it doesn't hold.
 - An offer, a block, `permitted` and `recorded` each come from the rule for that very device, version and outcome. All but a block are only sent once the store says that the change is saved.
-- Permission is granted exactly when the rollout is open and the device has a place and hasn't reported. So a halted model is refused even for a device that had permission before.
-- An offer is made exactly when the model's newest release is open and newer than what's running, and the device hasn't reported and has a place or there's one free. It names that release's image. A block is the right part of the server's copy of that image.
+- Permission is granted exactly when the device has a place and hasn't reported, and the rollout is open, or is paused and the device had permission already. So a halted model is refused even for a device that had permission before.
+- An offer is made exactly when the model's newest release is open or paused and newer than what's running, and the device hasn't reported and has a place, or there's one free and no pause. It names that release's image. A block is the right part of the server's copy of that image.
 - A release that was found damaged gets no offer, place or block, whatever that rule says.
 - A report is accepted exactly when the device had permission, and a success never hides a failure.
 - It changes no other device, release or model, and nor does a device's silence.
 
 **Of the rest:**
 - The server doesn't listen or keep time unless the saved fingerprint is its own key's. That a mistyped key has another fingerprint is only tested.
-- A report, a HALT, a tick and a missed deadline each ask the store for its reserve. That they then go on when memory is nearly full is only tested.
+- A report, HALT, PAUSE, RESUME, a tick, a missed deadline and a soak's end each ask the store for its reserve. That they then go on when memory is nearly full is only tested.
 - A check, a command, a tick or a missed deadline never counts as a device's report, or gives it permission.
-- The search for overdue devices misses none, and a tick that doesn't fail goes on until none is left. Each then counts as silent, or loses its place if it never asked to install.
-- The console runs commands only for an operator whose token was accepted, and tells anyone else just `ERR denied`. PUBLISH and HALT succeed only once they're saved, and change only the model that they name. When HALT succeeds, that model is halted.
+- The search for overdue devices misses none, and a tick that doesn't fail goes on until none is left. Each then counts as silent, or loses its place if it never asked to install. The same goes for open releases whose soaks are over, and each then widens.
+- The console runs commands only for an operator whose token was accepted, and tells anyone else just `ERR denied`. PUBLISH, HALT, PAUSE and RESUME succeed only once they're saved, and change only the model that they name. When HALT succeeds, that model is halted. After PAUSE the release is paused, and after RESUME it's open.
 - Of the console's commands only KEY can use a key, and only for the device that it names. The code that decides a device's answer can't use one at all.
 - The client hands over an image only if its SHA-256 is the offer's and the server's last reply was permission for that version. It only trusts a reply that's signed for the request that it has just made, with a new random nonce.
 
@@ -105,10 +122,10 @@ Once the server has answered a datagram, a copy of it changes nothing, even afte
 
 ### What's only tested
 - That what's confirmed survives a crash. The tests run the real programs under simulated crashes and disk faults.
-- That the clock ticks once a second, and stands still while the server is down.
+- That the clock ticks once a second, and stands still while the server is down. So it's only tested that a soak's ticks add up to its length in real time.
 - How datagrams, keys, passes and console lines are encoded and read, which reason a refusal gives, and what STATUS and HISTORY show.
 - That a copy is looked up as the same datagram, and that a restart ends every pass.
-- That a start finds every open release whose copy is damaged, and that its findings are passed on to each request.
+- That a start finds every open or paused release whose copy is damaged, and that its findings are passed on to each request.
 - That a published image is the operator's file, that a download resumes, and that two runs of the client keep out of each other's way.
 - That no key or token reaches the log or the disk, and no token a reply.
 
@@ -125,5 +142,5 @@ The tests also compare the rules with a plain model. test/fleet.py runs the buil
 
 ## Where things are
 - **share/** has the names, the datagrams and the check of an image's file, and **src/device/** is the client.
-- **src/policy.stet** and **src/rollout.stet** decide when to widen and halt. **src/state.stet** has the stored tables, and **src/state_rules.stet** the rules for every change.
-- **src/udp.stet** and **src/answers.stet** serve devices, **src/replays.stet** knows copies of datagrams, **src/console.stet** serves operators, and **src/timekeeper.stet** notices silence.
+- **src/policy.stet** and **src/rollout.stet** decide when to soak, widen and halt. **src/state.stet** has the stored tables, and **src/state_rules.stet** the rules for every change.
+- **src/udp.stet** and **src/answers.stet** serve devices, **src/replays.stet** knows copies of datagrams, **src/console.stet** serves operators, and **src/timekeeper.stet** notices silence and ends soaks.
