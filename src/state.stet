@@ -499,6 +499,7 @@ pub fn State.overdue(self, limit: Size) -> List<InstallKey> {
       }
     }
 
+    if found.size == limit { break }
     found.append(@overdue_downloads(release, limit - found.size))
   }
 
