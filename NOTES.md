@@ -1,7 +1,9 @@
 # Notes
 
 ## Open questions
-None.
+- Should SOAK widen a paused release? Its ticket says that a wave which has served the new length
+  widens straight away, but rule 11 says that a paused release never widens. The rule is kept: the
+  length is saved, STATUS shows `soak_left=0s`, and the wave widens at RESUME.
 
 ## Rules that must always hold
 1. A wave widens only after enough devices have reported success, and no more devices get the
@@ -17,10 +19,12 @@ None.
 8. A mistake in the fleet key never counts against a release.
 9. The server never offers an image that it has found damaged.
 10. A wave widens only after it has had enough successes throughout its whole soak, not counting
-    time paused.
+    time paused. The soak's length is the one that was last set, by PUBLISH or SOAK.
 11. A paused release gives no new place or first permission, and never widens.
 12. A pause never costs a device its place or keeps it from being heard, and RESUME never lifts a
     halt.
+13. Changing the soak never loses time that a wave has served, or takes back a widening.
+14. SOAK changes no other option, no image, no device's count and no other release.
 
 ## Other rules
 The owner has settled these:
@@ -43,7 +47,15 @@ These follow from how the server works:
 - If a paused release is halted or superseded, its download windows carry on from where they stood.
 - A check that a damaged release would answer with `busy` gets that while it's paused too, since it
   wouldn't have taken a place.
-- RESUME works when memory is nearly full, since abandoned downloads hold theirs until it comes.
+- RESUME works when memory is nearly full, since abandoned downloads hold theirs until it comes. So
+  does SOAK, since soaks go on ending then.
+- A wave that has served exactly the length that SOAK gives, other than `0s`, widens at the next
+  tick, like any soak that has reached its end.
+- A paused wave keeps the time it has served even while its soak is `0s`, in case it's made longer
+  again before RESUME.
+- If a wave got enough successes during a pause with no soak, a SOAK before RESUME begins one in
+  full, and HISTORY shows `soaking` after `soak_set`.
+- A bare `0` is a soak of `0s`, in PUBLISH and in SOAK.
 - A permission that was saved just before a halt may arrive just after it. The halt's counts
   include that device.
 - Reports and silences are still counted after a rollout is halted or superseded, but decide nothing.
@@ -52,7 +64,7 @@ These follow from how the server works:
 - A device that has reported on a release, either way, is never offered it again.
 - Calling with the new version doesn't count as a report.
 - A device that lost its place competes for one like any other, and keeps the blocks that it has.
-- A rollout's image and options can't be changed once it's published.
+- A rollout's image and options can't be changed once it's published, apart from its soak.
 - Publishing a damaged image's bytes again mends its copy, but another release that shares the copy
   stays marked until the next start.
 - A copy of a datagram gets no reply while the server remembers it, and `retry` after that. A copy of
