@@ -93,7 +93,8 @@ test "an operator's halt is recorded once, and outlasts a newer release" {
 test "halting the wrong version doesn't pass for halting the model" {
   with_server(() => {
     for version in ["1.0.0", "1.0.1"] { expect command("PUBLISH lamp {version} fw.bin") == "OK" }
-    expect command("HALT lamp 1.0.0").starts_with("ERR superseded ")
+    expect command("HALT lamp 1.0.0")
+      == "ERR superseded a newer release has replaced that one, so name the newer"
     expect command("HALT lamp 1.0.2").starts_with("ERR missing ")
     expect command("HISTORY lamp 1.0.2").starts_with("ERR missing ")
     expect history("lamp 1.0.0")[1].starts_with("superseded by=1.0.1 ")

@@ -9,7 +9,7 @@ pub table Rejection | message: Str {
   file              | "that file isn't in the images folder, or can't be read"
   size              | "an image has from 1 byte to 256 MiB"
   missing           | "there's no such release"
-  superseded        | "a newer release has replaced that one, so halt the newer"
+  superseded        | "a newer release has replaced that one, so name the newer"
   halted            | "that release is halted for good, so publish a newer one"
   stale             | "the model already has that version or a newer one"
 }
