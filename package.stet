@@ -7,7 +7,7 @@ limits src/main.stet
   nobody may use saved_state.Tx.skip_proof, saved_state.Tx.rollback, saved_state.Tx.dry_run
   only src/timekeeper may use src/state.State.tick, src/state.State.expire, src/state.State.end_soak
   only src/console may use src/state.State.publish, src/state.State.halt
-  only src/console may use src/state.State.pause, src/state.State.resume
+  only src/console may use src/state.State.pause, src/state.State.resume, src/state.State.set_soak
   only src/fleet may use src/state.State.adopt
   only src/udp, src/console may use src/fleet.device_key
   only src/udp may use src/answers.answer

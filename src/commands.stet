@@ -9,6 +9,7 @@ pub type Command =
   | halt(model: Model, version: Version)
   | pause(model: Model, version: Version)
   | resume(model: Model, version: Version)
+  | soak(model: Model, version: Version, length: Soak)
   | history(model: Model, version: Version)
   | key(model: Model, serial: Serial)
   | status(model: Model?)
@@ -22,11 +23,16 @@ pub fn parse(line: [u8]) -> Command {
     ["HALT", model, version] => :halt(parse_model(model), parse_version(version))
     ["PAUSE", model, version] => :pause(parse_model(model), parse_version(version))
     ["RESUME", model, version] => :resume(parse_model(model), parse_version(version))
+    ["SOAK", model, version, length] => :soak(
+      parse_model(model),
+      parse_version(version),
+      parse_soak(length) else fail Rejection.option,
+    )
     ["HISTORY", model, version] => :history(parse_model(model), parse_version(version))
     ["KEY", model, serial] => :key(parse_model(model), parse_serial(serial))
     ["STATUS"] => :status(none)
     ["STATUS", model] => :status(parse_model(model))
-    ["PUBLISH" | "HALT" | "PAUSE" | "RESUME" | "HISTORY" | "KEY" | "STATUS", ..] =>
+    ["PUBLISH" | "HALT" | "PAUSE" | "RESUME" | "SOAK" | "HISTORY" | "KEY" | "STATUS", ..] =>
       fail Rejection.arguments
     else => fail Rejection.unknown
   }
@@ -54,7 +60,7 @@ fn set_option(edit policy: Policy, option: Str) -> ()? {
     "tolerance" => policy.tolerance = try Tolerance.of(try value.parse_digits(10))
     "download" => policy.download = try parse_window(value)
     "silence" => policy.silence = try parse_window(value)
-    "soak" => policy.soak = try Soak.of(try parse_seconds(value))
+    "soak" => policy.soak = try parse_soak(value)
     else => return none
   }
 
@@ -62,6 +68,8 @@ fn set_option(edit policy: Policy, option: Str) -> ()? {
 }
 
 fn parse_window(text: Str) -> Window? { Window.of(try parse_seconds(text)) }
+
+fn parse_soak(text: Str) -> Soak? { Soak.of(try parse_seconds(text)) }
 
 fn parse_seconds(text: Str) -> Int? {
   length = try time.parse_duration(text)
@@ -85,8 +93,9 @@ test "an option that's unknown or out of range is rejected" {
 }
 
 test "a soak is whole seconds, from none to a year" {
-  for (text, soak) in [("0s", 0), ("1h30m", 5_400), ("1y", 31_536_000)] {
+  for (text, soak) in [("0", 0), ("0s", 0), ("1h30m", 5_400), ("1y", 31_536_000)] {
     expect parse_policy(["soak={text}"]).soak == soak
+    expect parse("SOAK lamp 1.0.0 {text}") is :soak(_, _, length) and length == soak
   }
 
   expect parse(

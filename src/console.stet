@@ -165,6 +165,14 @@ fn run(
 
       "OK"
     }
+    :soak(model, version, length) => {
+      database.change(rules.no_caller(), (state, tx) => {
+        tx.allow_when_full()  // Soaks go on ending then, so one may need to be made longer.
+        state.set_soak((model, version), length, operator, tx.now)
+      })
+
+      "OK"
+    }
     :history(model, version) => listing(listings.history(database.state(), (model, version)))
     :key(model, serial) => "OK {codec.hex(fleet.device_key(fleet_key, model, serial))}"
     :status(model) => listing(listings.status(database.state(), model, damaged))

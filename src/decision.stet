@@ -1,6 +1,6 @@
 // The record of why a rollout is where it is.
 import /share/names { Version }
-import ./policy { Count, Counts }
+import ./policy { Count, Counts, Soak }
 
 pub type Action =
   | published(operator: Text)
@@ -11,6 +11,7 @@ pub type Action =
   | soaking
   | paused(operator: Text)
   | resumed(operator: Text)
+  | soak_set(operator: Text, soak: Soak)
 
 // `wave` and `places` are those of the wave that was judged, and not of one that this opened.
 pub data Decision { at: Moment, action: Action, wave: Count, places: Count, counts: Counts }
@@ -25,5 +26,6 @@ pub fn Action.describe(self) -> Text {
     :soaking => "soaking by=counts"
     :paused(operator) => "paused by={operator}"
     :resumed(operator) => "resumed by={operator}"
+    :soak_set(operator, soak) => "soak_set by={operator} soak={soak}s"
   }
 }

@@ -2,7 +2,7 @@
 // through the methods here, which soak, widen or halt it as soon as the counts call for that.
 import server/store
 import /share/names { Image }
-import ./policy { Count, Counts, Policy, Standing }
+import ./policy { Count, Counts, Policy, Soak, Standing }
 
 pub type Phase =
   | open
@@ -44,10 +44,13 @@ pub type Rollout {
   }
 
   // A wave soaks just while it has the successes that it needs.
-  claim (@soak_end is not none)
-    == (@phase.is_live()
-      and @policy.soak > 0
-      and @counts.succeeded >= @policy.successes_needed(@places))
+  claim if @policy.soak > 0 or @soak_end is not none {
+    (@soak_end is not none)
+      == (@phase.is_live() and @counts.succeeded >= @policy.successes_needed(@places))
+  }
+
+  // A soak that's cut to nothing is only kept during a pause, for the time that it has served.
+  claim if @policy.soak == 0 and @soak_end is not none { @phase is :paused }
 
   // A soak that was over before a pause doesn't outlast it.
   claim if @phase is :open and @soak_end is some(end) { end >= @paused_at }
@@ -167,6 +170,21 @@ pub fn Rollout.end_soak(edit self, clock: Int) -> Bool {
   is_over
 }
 
+// Gives this wave and later ones a new soak, and widens the wave if it's open and has served that.
+pub fn Rollout.set_soak(edit self, soak: Soak, clock: Int) {
+  require @phase.is_live()
+
+  time = @time(clock)
+  if @soak_end is some(old_end) {
+    end = old_end - @policy.soak + soak
+    if @phase is :open and (soak == 0 or end < time) { @widen() } else { @soak_end = end }
+  } else if soak > 0 and @is_enough(@counts) {
+    @soak_end = time + soak  // Its successes came during a pause, when it had no soak.
+  }
+
+  @policy.soak = soak
+}
+
 fn Rollout.widen(edit self) {
   @places *= @policy.growth
   @wave += 1
@@ -184,8 +202,8 @@ pub fn Rollout.pause(edit self, clock: Int) {
 pub fn Rollout.resume(edit self, clock: Int) {
   require @phase is :paused
 
-  is_due = if @soak_end is some(end) { end < @paused_at } else { @is_enough(@counts) }
-  if is_due { @widen() }
+  is_served = @policy.soak == 0 or (@soak_end is some(end) and end < @paused_at)
+  if is_served and @is_enough(@counts) { @widen() }
   @restart_time(clock)
   @phase = :open
 }

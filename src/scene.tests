@@ -150,3 +150,5 @@ pub fn suffer(trouble: Trouble) {
 pub fn pause() { expect command("PAUSE lamp 2.0.0") == "OK" }
 
 pub fn resume() { expect command("RESUME lamp 2.0.0") == "OK" }
+
+pub fn set_soak(length: Str) { expect command("SOAK lamp 2.0.0 {length}") == "OK" }

@@ -6,7 +6,7 @@ import server/store
 import /share/names { Image, Model, Serial, Version }
 import /share/wire { Outcome, Refusal }
 import ./decision { Action, Decision }
-import ./policy { Counts, Policy, Standing }
+import ./policy { Counts, Policy, Soak, Standing }
 import ./rejection { Rejection }
 import ./rollout { Rollout }
 
@@ -251,6 +251,22 @@ pub fn State.resume(edit self, key: RolloutKey, operator: Str, now: Moment) {
   @rollouts.put(key, rollout)
   @record(key, :resumed(operator), judged, rollout.counts, now)
   if rollout.wave != judged.wave { @record(key, :widened, judged, rollout.counts, now) }
+}
+
+// Giving the length that it already has changes nothing, so this is safe to repeat as well.
+pub fn State.set_soak(edit self, key: RolloutKey, soak: Soak, operator: Str, now: Moment) {
+  judged = @rollout_to_steer(key)
+  if judged.phase is :halted { fail Rejection.halted }
+  if judged.policy.soak == soak { return }
+  var rollout = copy judged
+  rollout.set_soak(soak, @clock)
+  @rollouts.put(key, rollout)
+  @record(key, :soak_set(operator, soak), judged, rollout.counts, now)
+  if rollout.wave != judged.wave {
+    @record(key, :widened, judged, rollout.counts, now)
+  } else if judged.soak_end is none and rollout.soak_end is not none {
+    @record(key, :soaking, judged, rollout.counts, now)
+  }
 }
 
 // An operator has to name a model's newest release, so that a slip can't pass for success.

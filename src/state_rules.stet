@@ -130,12 +130,13 @@ pub spec fn State.has_every_deadline(self) -> Bool {
 
 pub proof fn a_new_state_has_every_deadline() { claim State.new().has_every_deadline() }
 
-// The policy and the image are fixed too, so the bar can't be lowered or the image swapped.
+// The image and every option but the soak are fixed too, so the bar can't be lowered or the image
+// swapped.
 fn waves_are_earned(before: State, after: State) -> Bool {
   after.rollouts.all_changes(before.rollouts, (_, old_row, new_row) => match (old_row, new_row) {
     (_, none) => false
     (none, some(now)) => now.places == now.policy.first
-    (some(was), some(now)) => now.policy == was.policy
+    (some(was), some(now)) => (now.policy == was.policy or only_sets_soak(was, now))
       and now.image == was.image
       and (now.places == was.places
         or (now.places == was.places * was.policy.growth
@@ -144,21 +145,37 @@ fn waves_are_earned(before: State, after: State) -> Bool {
   })
 }
 
-// A soak begins with its whole length, its end never moves, and only passing that widens the wave.
-// Rollout's own claim says that it had enough successes throughout.
+fn only_sets_soak(was: Rollout, now: Rollout) -> Bool {
+  now.policy == Policy { ..was.policy, soak: now.policy.soak }
+    and now.phase == was.phase
+    and now.counts == was.counts
+}
+
+// A soak begins with no time served, its start never moves, and only passing its latest length
+// widens the wave. Only too few successes or the release's end call it off. Rollout's own claim
+// says that it had enough successes throughout.
 fn soaks_are_served(before: State, after: State) -> Bool {
   after.rollouts.all_changes(before.rollouts, (_, old_row, new_row) => {
     now = new_row else return false
     was = old_row else return now.soak_end is none
     if now.places != was.places {
-      is_served = was.soak_end is some(end) and end < was.time(before.clock)
-      return now.soak_end is none and (was.policy.soak == 0 or is_served)
+      is_served =
+        soak_start(was) is some(start) and was.time(before.clock) - start > now.policy.soak
+      return now.soak_end is none and (now.policy.soak == 0 or is_served)
     }
 
-    now.soak_end is none
-      or now.soak_end == some(was.soak_end else (now.time(after.clock) + now.policy.soak))
+    if now.soak_end is none {
+      return was.soak_end is none
+        or not now.phase.is_live()
+        or now.counts.succeeded < now.policy.successes_needed(now.places)
+    }
+
+    soak_start(now) == some(soak_start(was) else now.time(after.clock))
   })
 }
+
+// Returns when the wave began to soak, by the rollout's own time.
+fn soak_start(rollout: Rollout) -> Int? { (try rollout.soak_end) - rollout.policy.soak }
 
 fn halts_last(before: State, after: State) -> Bool {
   after.rollouts.all_changes(
@@ -286,16 +303,22 @@ fn history_is_fixed(before: State, after: State) -> Bool {
   after.decisions.all_old_rows(before.decisions, _ => false)
 }
 
-// A new phase, soak or wave each add one record to the end of the history. Only resuming can bring
-// two at once, and then the wave's comes second.
+fn has_new_length(old_row: Rollout?, new_row: Rollout?) -> Bool {
+  old_row is some(was) and new_row is some(now) and now.policy.soak != was.policy.soak
+}
+
+// A new phase, soak, length of soak or wave each add one record to the end of the history. Only
+// resuming or a new length can bring two at once, and then the one that it caused comes second.
 fn decisions_are_recorded(before: State, after: State) -> Bool {
   after.rollouts.all_changes(before.rollouts, (key, was, now) => {
     begins_soak = was?.soak_end is none and now?.soak_end is not none
-    if was?.phase == now?.phase and was?.places == now?.places and not begins_soak {
+    widens = was?.places != now?.places
+    sets_soak = has_new_length(was, now)
+    if was?.phase == now?.phase and not (widens or begins_soak or sets_soak) {
       return was?.wave == now?.wave
     }
 
-    has_two = was?.phase == some(:paused) and was?.places != now?.places
+    has_two = if sets_soak { widens or begins_soak } else { widens and was?.phase == some(:paused) }
     next = (copy key.0, key.1, before.decisions.count_under(key))
     second = (copy key.0, key.1, next.2 + 1)
     after.decisions.has(next)
@@ -311,7 +334,12 @@ fn records_are_true(before: State, after: State, time: Moment) -> Bool {
     decision = added else return false
     now = after.rollouts.get((model, version)) else return false
     was = before.rollouts.get((model, version))
-    is_second = decision.action is :widened and was?.phase == some(:paused)
+    is_second = if has_new_length(was, now) {
+      decision.action is not :soak_set(_, _)
+    } else {
+      decision.action is :widened and was?.phase == some(:paused)
+    }
+
     number == before.decisions.count_under((model, version)) + (if is_second { 1 } else { 0 })
       and decision.at == time
       and decision.counts == now.counts
@@ -342,6 +370,7 @@ fn describes(action: Action, old_row: Rollout?, now: Rollout) -> Bool {
         > now.policy.tolerance * max(succeeded + failed + silent, now.policy.first)
     :paused(_) => was.phase is :open and now.phase is :paused and now.counts == was.counts
     :resumed(_) => was.phase is :paused and now.phase is :open and now.counts == was.counts
+    :soak_set(_, soak) => soak == now.policy.soak and soak != was.policy.soak
     :halted_by(_) => now.phase is :halted and is_same_wave and now.counts == was.counts
     :superseded(_) => now.phase is :superseded and is_same_wave and now.counts == was.counts
   }
