@@ -2,7 +2,7 @@
 // or standings. It remembers what each device did and when, and works the rest out each time.
 import sim
 import /share/names { Image, Model, Serial, Version }
-import ./policy { Counts, Policy }
+import ./policy { Counts, Policy, Soak }
 import ./state { State }
 
 data Visit { admitted_at: Int, permitted_at: Int? = none, said: List<Text> = [] }
@@ -15,6 +15,7 @@ data Release {
   phase: Text = "open",
   visits: Map<Text, Visit> = Map(),
   enough_since: Int? = none,
+  is_soaking: Bool = false,          // It has had a soak at some time since then.
   paused_seconds: Set<Int> = Set(),  // Those in which it was paused at all.
 }
 
@@ -25,8 +26,8 @@ fn Release.seconds_open(self, from: Int, to: Int) -> Int {
 }
 
 fn Release.soak_left(self, time: Int) -> Int? {
-  if @has_ended() or @policy.soak == 0 { return none }
-  @policy.soak - @seconds_open(try @enough_since, time)
+  if @has_ended() or not @is_soaking { return none }
+  max(@policy.soak - @seconds_open(try @enough_since, time), 0)
 }
 
 fn Release.tally(self, time: Int) -> Counts {
@@ -67,6 +68,8 @@ fn Release.settle(edit self, time: Int) {
   } else {
     @enough_since = none
   }
+
+  @is_soaking = @enough_since is not none and (@is_soaking or soak > 0)
 }
 
 fn Release.check(edit self, serial: Str, running: u16, time: Int) -> Text {
@@ -137,6 +140,20 @@ fn World.steer(edit self, model: Model, phase: Str) {
   if not release.has_ended() { release.phase = phase }
 }
 
+fn World.set_soak(edit self, model: Model, soak: Soak) {
+  edit release =
+    @releases.last_where(it => it.model == model) else panic("each model has a release")
+  answer = {
+    @state.set_soak((model, version(release.major)), soak, "ann", now)
+    "ok"
+  } catch e {
+    e.name
+  }
+
+  expect answer == if release.has_ended() { "halted" } else { "ok" }
+  if not release.has_ended() { release.policy.soak = soak }
+}
+
 // A device usually takes the next step, and sometimes any step with any of its model's releases.
 fn World.call(edit self, model: Model, serial: Serial) {
   newest = @releases.find_last_where(it => it.model == model) else panic("each model has a release")
@@ -192,13 +209,14 @@ test "the State agrees with the model" {
     var world = World {}
     models: [Model] = ["lamp", "lamp2"]
     for model in models { world.publish(model) }
-    for _ in 0..220 {
+    for _ in 0..240 {
       model = sim.one_of(models)
       match Sim.below(100) {
         0..=1 => world.publish(model)
         2..=7 => world.tick()
         8..=9 => world.steer(model, "paused")
         10..=17 => world.steer(model, "open")
+        18..=23 => world.set_soak(model, Sim.below(4))
         else => world.call(model, Serial("{Sim.below(10)}"))
       }
 

@@ -267,3 +267,44 @@ test "a release's time can't be set" {
   _ = after.rollouts.update(release, rollout => rollout.pause(clock: 3))
   expect broken_rule(soaking(), after) == "only a pause stops a release's time"
 }
+
+test "a new soak can't be set off the record, or recorded as another" {
+  var after = soaking()
+  after.set_soak(release, 9, "ann", now)
+  expect broken_rule(soaking(), after) is none
+
+  _ = after.decisions.update(("lamp", version, 2), it => {
+    it.action = :soak_set("ann", each(5, 8))
+  })
+
+  expect broken_rule(soaking(), after) == "each record is true"
+  after.decisions.remove(("lamp", version, 2))
+  expect broken_rule(soaking(), after) == "each decision is recorded"
+}
+
+test "a SOAK that widens has to record both" {
+  var after = soaking()
+  after.set_soak(release, 0, "ann", now)
+  expect broken_rule(soaking(), after) is none
+
+  after.decisions.remove(("lamp", version, each(2, 3)))
+  expect broken_rule(soaking(), after) == "each decision is recorded"
+}
+
+test "a new soak can't bring another option with it" {
+  var before = State {}
+  before.publish(release, image, two_places, "ann", now)
+  var after = copy before
+  after.rollouts.put(release, Rollout(image, Policy { ..two_places, soak: 9, tolerance: 49 }))
+  expect broken_rule(before, after) == "only successes widen a wave"
+}
+
+test "a longer soak that comes just before the timekeeper acts keeps the wave from widening" {
+  var state = soaking()
+  state.clock = 6
+  expect state.soaked(9) == [release]
+  state.set_soak(release, 10, "ann", now)
+  state.end_soak(release, now)
+  expect state.rollouts.get(release)?.soak_left(state.clock) == some(4)
+  expect state.soaked(9).is_empty()
+}
