@@ -128,6 +128,19 @@ test "whatever fails, a RESUME and the widening that it causes are saved togethe
   })
 }
 
+// The second SOAK changes nothing, so it could be answered before the first is on disk.
+test "whatever fails, a SOAK and the widening that it causes are saved together, and once" {
+  with_server(() => {
+    start_rollout("first=1 soak=1h", admitted: 0)
+    lamp(1).update(:succeeded)
+    replies = simulate(() => tasks.map_index(2, i => command("SOAK lamp 2.0.0 0s", "console-{i}")))
+    saved = (Text(counts("lamp").cut_text(" soak_left=").0), history("lamp 2.0.0").size)
+    if saved != ("open wave=2 places=5 succeeded=1", 4) {
+      expect not replies.has("OK") and saved == ("open wave=1 places=1 succeeded=1", 2)
+    }
+  })
+}
+
 test "a permission that can't be saved isn't given" {
   with_server(() => {
     start_rollout("", admitted: 1)

@@ -1,12 +1,10 @@
 // Releases that an operator holds for a while.
-import codec
-import sha256
 import tasks
 import server/scenarios { checkpoint, kill, start, wait, write_file }
 import /share/names { Serial }
 import ./scene {
-  command, counts, decisions, Device, firmware, history, lamp, pause, resume, start_rollout, v1, v2,
-  with_server,
+  command, counts, decisions, Device, firmware, history, image_copy, lamp, pause, resume,
+  start_rollout, v1, v2, with_server,
 }
 
 with scenarios
@@ -204,8 +202,6 @@ test "a place or a permission that races with PAUSE is in its counts, or else is
     }
   })
 }
-
-fn image_copy() -> Text { "data/images/{codec.hex(sha256.sha256(firmware()))}" }
 
 test "a paused release's image is checked at a start, and held back as an open one's is" {
   with_server(() => {

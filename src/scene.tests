@@ -1,4 +1,5 @@
 // Helpers for the tests that run the real main on a simulated network, disk and clock.
+import codec
 import net
 import sha256
 import server/scenarios {
@@ -23,6 +24,8 @@ pub fn key_of(model: Str, serial: Str) -> [u8; 32] {
 
 // Two whole blocks and part of a third, with no two alike.
 pub fn firmware() -> List<u8> { List.filled_by(2_500, i => u8(i % 251)) }
+
+pub fn image_copy() -> Text { "data/images/{codec.hex(sha256.sha256(firmware()))}" }
 
 pub fn with_server(autostart: Bool = true, scene: fn()) {
   scenarios.run(

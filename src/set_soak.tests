@@ -1,10 +1,11 @@
 // Soaks that an operator changes. A test that expects exact seconds turns the fakes' delays off.
 import sim
-import server/scenarios { kill, start, wait }
+import tasks
+import server/scenarios { kill, start, wait, write_file }
 import /share/names { Version }
 import ./scene {
-  command, counts, Device, history, lamp, pause, resume, set_soak, start_rollout, v1, v2,
-  with_server,
+  command, counts, Device, firmware, history, image_copy, lamp, pause, resume, set_soak,
+  start_rollout, v1, v2, with_server,
 }
 
 with scenarios
@@ -195,6 +196,53 @@ test "a wave that only a pause was holding back begins to soak when it's given a
     wait(4s)
     expect counts("lamp").starts_with("open wave=1 ")
     wait(4s)
+    expect counts("lamp") == "open wave=2 places=5 succeeded=1"
+  })
+}
+
+test "SOAKs that race with a success take effect in the order that HISTORY shows" {
+  with_server(() => {
+    start_rollout("first=1 soak=1h", admitted: 1)
+    lamp(1).install()
+    (cut, raised, _) = simulate(
+      only: [],
+      () => tasks.all(
+        () => command("SOAK lamp 2.0.0 0s", "one"),
+        () => command("SOAK lamp 2.0.0 2h", "other"),
+        () => lamp(1).report(:succeeded),
+      ),
+    )
+    expect cut == "OK" and raised == "OK"
+
+    lines = headlines()[1..]
+    order = lines.map(line => line.trim_prefix("soak_set by=ann soak=").cut(' ').0).join(" ")
+    if order == "0s 7200s soaking" {
+      expect counts("lamp").starts_with("open wave=1 ") and soak_left() > 7_100
+    } else {
+      expect order is "0s widened 7200s" | "7200s 0s widened" | "7200s soaking 0s widened"
+        | "soaking 0s widened 7200s" | "soaking 7200s 0s widened"
+      expect counts("lamp") == "open wave=2 places=5 succeeded=1"
+    }
+  })
+}
+
+// The last build without SOAK wrote this store, five seconds into a soak of an hour. The zeros that
+// padded it are left out.
+const soaking_data = embed "../test/soaking_data/"
+
+test "a folder from before SOAK goes on soaking, and its time served counts toward a new length" {
+  with_server(autostart: false, () => {
+    for (name, bytes) in soaking_data { write_file("data/{name}", bytes) }
+    write_file(image_copy(), firmware())
+    start([])
+    expect command("HISTORY lamp 2.0.0").lines()[1..] == [
+      "2027-01-06T15:59:39.671Z published by=ann wave=1 places=1 downloading=0 installing=0"
+        + " succeeded=0 failed=0 silent=0 successes_needed=1 failures_allowed=0",
+      "2027-01-06T15:59:39.673Z soaking by=counts wave=1 places=1 downloading=0 installing=0"
+        + " succeeded=1 failed=0 silent=0 successes_needed=1 failures_allowed=0",
+    ]
+    expect counts("lamp").starts_with("open wave=1 ") and soak_left() is 3_594 | 3_595
+    set_soak("2s")
     expect counts("lamp") == "open wave=2 places=5 succeeded=1"
   })
 }

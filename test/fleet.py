@@ -44,6 +44,16 @@ def check_pause_with_many_downloads():
     wait_until(lambda: status("fan")[1]["downloading"] == 0)
 
 
+def check_soak_is_changed():
+    assert command("PUBLISH horn 2.0.0 small.bin first=100 tolerance=0 soak=1h") == ["OK"]
+    run_fleet(("horn", str(serial), device(SUCCEEDED)) for serial in range(100))
+    wait_until(lambda: status("horn")[1]["soak_left"] <= 3598)
+    assert command("SOAK horn 2.0.0 1y") == ["OK"]
+    assert 2 <= 365 * 86_400 - status("horn")[1]["soak_left"] < 120
+    assert command("SOAK horn 2.0.0 1s") == ["OK"]
+    assert status("horn")[1]["places"] == 500
+
+
 def wait_until(is_done):
     deadline = time.monotonic() + 60
     while not is_done():
@@ -81,6 +91,7 @@ server = start_server()
 try:
     check_three_models()
     check_pause_with_many_downloads()
+    check_soak_is_changed()
     check_largest_image()
 
     history, lamps = command("HISTORY plug 2.0.0"), status("lamp")

@@ -73,6 +73,7 @@ def check_halts_when_memory_is_full():
     caller.ask("soaks", "a", asking(SUCCEEDED, V2, RECORDED))
     time.sleep(7)
     assert status("soaks")[1]["wave"] == 2
+    assert command(f"SOAK {crowd} 2.0.0 1y") == ["OK"]
     assert command(f"RESUME {crowd} 2.0.0") == ["OK"] and status(crowd)[0] == "open"
     for model, failed, silent in [("fails", 1, 0), ("quiet", 0, 1), ("hand", 0, 0)]:
         phase, counts = status(model)

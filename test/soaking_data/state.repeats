@@ -1,0 +1,1 @@
+÷E5Ð’ê(cþÛµ=ÇÞ£a§¼DD·dVj€À¦+<Ü
