@@ -108,6 +108,11 @@ fn run(
       and saved_state.Database.change returned _
   }
 
+  claim if succeeds and command is :soak(model, version, length) {
+    State.set_soak(_, (model, version), length, operator, _) returned _
+      and saved_state.Database.change returned _
+  }
+
   claim saved_state.Database.change.calls.size <= 1
 
   // No other command's reply, or refusal, can depend on a key.
@@ -167,6 +172,10 @@ fn run(
     }
     :soak(model, version, length) => {
       database.change(rules.no_caller(), (state, tx) => {
+        claim if succeeds { state.has_only_set_soak(old state, (model, version), length) }
+        claim state.differs_only_in_model(old state, model) and state.has_same_installs(old state)
+        claim if succeeds { saved_state.Tx.allow_when_full called }
+
         tx.allow_when_full()  // Soaks go on ending then, so one may need to be made longer.
         state.set_soak((model, version), length, operator, tx.now)
       })

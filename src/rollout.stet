@@ -170,6 +170,12 @@ pub fn Rollout.end_soak(edit self, clock: Int) -> Bool {
   is_over
 }
 
+// The ticks for which the wave has soaked, or none if it isn't soaking.
+pub spec fn Rollout.served(self, clock: Int) -> Int? {
+  end = @soak_end else return none
+  @policy.soak - (end - @exact_time(clock))
+}
+
 // Gives this wave and later ones a new soak, and widens the wave if it's open and has served that.
 pub fn Rollout.set_soak(edit self, soak: Soak, clock: Int) {
   require @phase.is_live()

@@ -253,8 +253,53 @@ pub fn State.resume(edit self, key: RolloutKey, operator: Str, now: Moment) {
   if rollout.wave != judged.wave { @record(key, :widened, judged, rollout.counts, now) }
 }
 
+// The release has this soak, with the other options, image, counts and phase that it had. No device
+// and no other release has changed.
+pub spec fn State.has_only_set_soak(self, was: State, key: RolloutKey, soak: Soak) -> Bool {
+  before = was.rollouts.row(key) else return false
+  after = @rollouts.row(key) else return false
+  same_rollouts = every other: RolloutKey {
+    other == key or @rollouts.row(other) == was.rollouts.row(other)
+  }
+
+  same_decisions = every other: (Model, Version, Int) {
+    (other.0, other.1) == key or @decisions.row(other) == was.decisions.row(other)
+  }
+
+  after.policy == Policy { ..before.policy, soak }
+    and after.image == before.image
+    and after.counts == before.counts
+    and after.phase == before.phase
+    and same_rollouts
+    and same_decisions
+    and @has_same_installs(was)
+}
+
 // Giving the length that it already has changes nothing, so this is safe to repeat as well.
 pub fn State.set_soak(edit self, key: RolloutKey, soak: Soak, operator: Str, now: Moment) {
+  spec old_row = (old @rollouts).row(key)
+
+  claim succeeds == ((old self).newest(key.0) == some(key.1) and (old self).is_live(key))
+  claim if succeeds { @has_only_set_soak(old self, key, soak) }
+  claim @differs_only_in_model(old self, key.0)
+  claim if fails or old_row?.policy.soak == some(soak) { identical(self, old self) }
+
+  // A new length widens just an open wave that's soaking, and has served more or now needs none.
+  claim if succeeds and old_row is some(was) and was.policy.soak != soak {
+    (@rollouts.row(key)?.wave != some(was.wave))
+      == (was.phase is :open
+        and was.served(@clock) is some(served)
+        and (soak == 0 or served > soak))
+  }
+
+  // The harm: a wave has to serve some of its time again, or gets narrower.
+  claim if old_row is some(was) and @rollouts.row(key) is some(rollout) {
+    (rollout.wave > was.wave and rollout.places > was.places)
+      or (rollout.wave == was.wave
+        and rollout.places == was.places
+        and (was.served(@clock) is none or rollout.served(@clock) == was.served(@clock)))
+  }
+
   judged = @rollout_to_steer(key)
   if judged.phase is :halted { fail Rejection.halted }
   if judged.policy.soak == soak { return }
