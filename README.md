@@ -32,7 +32,7 @@ Build the two programs with `stet build` and `stet build src/device`. Then, in b
     console 'HISTORY lamp 2.0.0'
     kill $!
 
-Keep FLEET_KEY safe, since every device's key comes from it. A data folder belongs to the key that it's first started with, and saves a fingerprint of it. With any other key the server exits with 2 before it listens. A folder from a build without fingerprints takes the key of its next start, and that build then won't open it, so back it up first. A folder from before soaks and pauses opens as it was, with no soak, and going back needs a backup too.
+Keep FLEET_KEY safe, since every device's key comes from it. A data folder belongs to the key that it's first started with, and saves a fingerprint of it. With any other key the server exits with 2 before it listens. A folder from a build without fingerprints takes the key of its next start, and that build then won't open it, so back it up first. A folder from before soaks and pauses opens as it was, with no soak, and going back needs a backup too. So does going back to a build without SOAK, once that has been used.
 
 OPERATORS is a list of `name:token`, with commas between. The client needs a folder of its own with room for the image twice, and an update fails if another is using that folder. It exits with 0 when it's done, 3 if the server said no, 2 for a bad setting, and 1 for a failure. Install VERSION.bin only straight after an update that exits with 0, and then remove it. The client never does, even once that release is halted.
 
@@ -51,12 +51,19 @@ Each model has its own rollout, with its own waves and counts. The first devices
 | `tolerance` | 10 | From 0 to 49 |
 | `download` | 1h | A device that hasn't asked to install by then gives up its place, and isn't counted |
 | `silence` | 30m | A device that hasn't reported this long after its first permission counts as silent, until it does |
-| `soak` | 0s | How long a wave has to keep enough successes before it widens, up to a year |
+| `soak` | 0s | How long a wave has to keep enough successes before it widens, up to a year. SOAK can change it later |
 
 ### Soaking
 With a `soak`, each wave begins to soak when it has the successes that it needs, and widens by itself once the whole soak has passed. Everything else goes on meanwhile. If a failure replaces a success and leaves too few, the soak is off, and it begins again in full when there are enough. Like a deadline, it only counts the time in which the server is running and can save. STATUS shows the whole seconds left, as ` soak_left=90s`.
 
 A device may report a failure long after its success, and that's what a soak waits for. **It can't notice a device that dies without doing so,** which still counts as a success.
+
+### Changing the soak
+`SOAK lamp 2.0.0 10m` sets that release's soak for its current wave and all later ones. A newer release doesn't inherit it.
+
+- A wave that's soaking keeps the time it has served, so `soak_left` becomes the new length less that time. If it has served more than the new length, or that's `0s`, it widens straight away. A longer soak afterwards doesn't take that back.
+- **A paused release takes the new length, but doesn't widen until RESUME.** Meanwhile such a wave shows `soak_left=0s`.
+- HISTORY shows `soak_set by=ann soak=600s`, before any line that it causes. Giving the length that it already has changes nothing.
 
 ### Pausing
 PAUSE holds a release until RESUME, across restarts too, and STATUS shows it as `paused`.
@@ -74,6 +81,7 @@ It listens on 127.0.0.1, and the first line has to be `AUTH token`. A reply is `
 | `HALT model version` | Halts a model by hand. It has to name the model's newest release, which may be halted already |
 | `PAUSE model version` | Pauses the model's newest release, which may be paused already. A halted one gets `ERR halted` |
 | `RESUME model version` | Opens it again, if it's paused. A halted one gets `ERR halted` |
+| `SOAK model version length` | Sets the soak of the model's newest release, from `0s` to `1y`. Any other length gets `ERR option`, and a halted release `ERR halted` |
 | `STATUS [model]` | Each rollout's counts, beside the successes that it needs and the failures that it allows |
 | `HISTORY model version` | Each decision, with its time, who made it and the counts at that moment |
 | `KEY model serial` | The key to build into that device |
@@ -87,13 +95,13 @@ Once the server has answered a datagram, a copy of it changes nothing, even afte
 ## What's proved
 **Of every change that the server saves,** including any that's added later:
 - A wave widens only when enough of its places have reported success, and never has more devices than places.
-- With a soak, a wave widens only after it has had enough successes for more ticks of the clock than the soak has seconds. No tick during a pause counts toward a soak or a download window.
+- With a soak, a wave widens only after it has had enough successes for more ticks of the clock than the soak, as it was last set, has seconds. A new length loses none of the time served, and a wave never narrows. No tick during a pause counts toward a soak or a download window.
 - While a release is paused, no device takes a place, loses one or gains its first permission, and the wave doesn't widen.
 - A halt is either on record as an operator's, or else the rollout's own counts are over the tolerance. An open or paused rollout is never left over the tolerance, and an open one with enough successes is soaking. So an open wave whose places are all heard of has widened, halted or begun to soak.
 - Only a model's newest release can be open or paused, and one that's halted or superseded stays so. No device of a halted model takes a place or newly gains permission, in any release.
 - Each count equals the number of devices with that standing. A device has one standing in a release, and once it has had permission, it's never forgotten or sent back to be counted again.
 - A device has a deadline just while it's downloading or installing. It gets the whole window, asking again doesn't move it, and it isn't given up on before the deadline has passed.
-- Each publication, start of a soak, widening, pause, resumption, halt and supersession is recorded once, with its time, its wave and the counts at that moment. Nothing else is recorded, and a record never changes.
+- Each publication, start of a soak, change of its length, widening, pause, resumption, halt and supersession is recorded once, with its time, its wave and the counts at that moment. Nothing else is recorded, and a record never changes.
 - The fleet key's fingerprint never changes once it's saved.
 
 **Of each request from a device:**
@@ -108,10 +116,11 @@ Once the server has answered a datagram, a copy of it changes nothing, even afte
 
 **Of the rest:**
 - The server doesn't listen or keep time unless the saved fingerprint is its own key's. That a mistyped key has another fingerprint is only tested.
-- A report, HALT, PAUSE, RESUME, a tick, a missed deadline and a soak's end each ask the store for its reserve. That they then go on when memory is nearly full is only tested.
+- A report, HALT, PAUSE, RESUME, SOAK, a tick, a missed deadline and a soak's end each ask the store for its reserve. That they then go on when memory is nearly full is only tested.
 - A check, a command, a tick or a missed deadline never counts as a device's report, or gives it permission.
 - The search for overdue devices misses none, and a tick that doesn't fail goes on until none is left. Each then counts as silent, or loses its place if it never asked to install. The same goes for open releases whose soaks are over, and each then widens.
-- The console runs commands only for an operator whose token was accepted, and tells anyone else just `ERR denied`. PUBLISH, HALT, PAUSE and RESUME succeed only once they're saved, and change only the model that they name. When HALT succeeds, that model is halted. After PAUSE the release is paused, and after RESUME it's open.
+- The console runs commands only for an operator whose token was accepted, and tells anyone else just `ERR denied`. PUBLISH, HALT, PAUSE, RESUME and SOAK succeed only once they're saved, and change only the model that they name. When HALT succeeds, that model is halted. After PAUSE the release is paused, and after RESUME it's open.
+- After SOAK the release has that length. It changes no other option, image, count, device or release, and nothing at all if the length is the same. A new length widens the wave exactly when it's open and soaking, and has served more than that length or the length is 0.
 - Of the console's commands only KEY can use a key, and only for the device that it names. The code that decides a device's answer can't use one at all.
 - The client hands over an image only if its SHA-256 is the offer's and the server's last reply was permission for that version. It only trusts a reply that's signed for the request that it has just made, with a new random nonce.
 
