@@ -204,12 +204,19 @@ test "SOAKs that race with a success take effect in the order that HISTORY shows
   with_server(() => {
     start_rollout("first=1 soak=1h", admitted: 1)
     lamp(1).install()
+    (raise_delay, report_delay) = (each(0ms, 500ms), each(0ms, 1s))
     (cut, raised, _) = simulate(
       only: [],
       () => tasks.all(
         () => command("SOAK lamp 2.0.0 0s", "one"),
-        () => command("SOAK lamp 2.0.0 2h", "other"),
-        () => lamp(1).report(:succeeded),
+        () => {
+          wait(raise_delay)
+          command("SOAK lamp 2.0.0 2h", "other")
+        },
+        () => {
+          wait(report_delay)
+          lamp(1).report(:succeeded)
+        },
       ),
     )
     expect cut == "OK" and raised == "OK"
