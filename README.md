@@ -93,10 +93,12 @@ At each start, the server checks every open or paused release's copy in the data
 Once the server has answered a datagram, a copy of it changes nothing, even after a restart. It remembers up to 65,536 datagrams in about 2 MB, apart from requests for blocks, and only forgets one when it ends the pass that it came with. When that memory fills, it looks for a device that's flooding it, and ends just that one's passes. Otherwise every device needs a new pass, which costs it one `retry`. Downloads go on with their old ones.
 
 ## What's proved
+The proofs count time in *ticks* of the server's own clock, which is meant to tick once a second. A device's *standing* in a release is downloading, installing, succeeded, failed or silent.
+
 **Of every change that the server saves,** including any that's added later:
 - A wave widens only when enough of its places have reported success, and never has more devices than places.
-- With a soak, a wave widens only after it has had enough successes for more ticks of the clock than the soak, as it was last set, has seconds. A new length loses none of the time served, and a wave never narrows. No tick during a pause counts toward a soak or a download window.
-- While a release is paused, no device takes a place, loses one or gains its first permission, and the wave doesn't widen.
+- With a soak of N seconds, a wave widens only after it has kept enough successes for more than N ticks. N is the length that was last set, and a new length loses none of the time served. A wave never narrows.
+- While a release is paused, no device takes a place, loses one or gains its first permission, and the wave doesn't widen. No tick then counts toward its soak or its download windows.
 - A halt is either on record as an operator's, or else the rollout's own counts are over the tolerance. An open or paused rollout is never left over the tolerance, and an open one with enough successes is soaking. So an open wave whose places are all heard of has widened, halted or begun to soak.
 - Only a model's newest release can be open or paused, and one that's halted or superseded stays so. No device of a halted model takes a place or newly gains permission, in any release.
 - Each count equals the number of devices with that standing. A device has one standing in a release, and once it has had permission, it's never forgotten or sent back to be counted again.
@@ -106,19 +108,19 @@ Once the server has answered a datagram, a copy of it changes nothing, even afte
 
 **Of each request from a device:**
 - It's only acted on if it's signed with the key of the device that it names and has its address's pass. Without that signature it gets no reply.
-- A request for a block changes nothing. Any other is shown to the memory of datagrams before it gets any reply, and is only acted on if the memory finds it fresh. The memory finds a datagram fresh at most once, stays within its bound, and accepts the newest pass with any datagram that it doesn't hold.
-- An offer, a block, `permitted` and `recorded` each come from the rule for that very device, version and outcome. All but a block are only sent once the store says that the change is saved.
+- A request for a block changes nothing. Any other is looked up in the server's memory of datagrams before it gets a reply, and is only acted on if it's new there. That memory takes a datagram for new at most once, and stays within its limit. It never turns away one that it doesn't hold and that has the newest pass.
+- An offer, a block, `permitted` and `recorded` are each decided for the very device, version and outcome in the request. All but a block are only sent once the store says that the change is saved.
 - Permission is granted exactly when the device has a place and hasn't reported, and the rollout is open, or is paused and the device had permission already. So a halted model is refused even for a device that had permission before.
-- An offer is made exactly when the model's newest release is open or paused and newer than what's running, and the device hasn't reported and has a place, or there's one free and no pause. It names that release's image. A block is the right part of the server's copy of that image.
-- A release that was found damaged gets no offer, place or block, whatever that rule says.
+- An offer is only of the model's newest release, if that's open or paused and newer than what's running. It's then made exactly when the device has a place and hasn't reported, or can take a free place and there's no pause. It names that release's image. A block is the right part of the server's copy of that image.
+- The exception is a release that was found damaged when the server started, which gives no offer, place or block.
 - A report is accepted exactly when the device had permission, and a success never hides a failure.
-- It changes no other device, release or model, and nor does a device's silence.
+- A request changes no other device's standing, and no other release or model. Nor does a device's silence.
 
 **Of the rest:**
 - The server doesn't listen or keep time unless the saved fingerprint is its own key's. That a mistyped key has another fingerprint is only tested.
-- A report, HALT, PAUSE, RESUME, SOAK, a tick, a missed deadline and a soak's end each ask the store for its reserve. That they then go on when memory is nearly full is only tested.
+- A report, HALT, PAUSE, RESUME, SOAK, a tick, a missed deadline and a soak's end each ask for the room that the store keeps in reserve. That they then go on when memory is nearly full is only tested.
 - A check, a command, a tick or a missed deadline never counts as a device's report, or gives it permission.
-- The search for overdue devices misses none, and a tick that doesn't fail goes on until none is left. Each then counts as silent, or loses its place if it never asked to install. The same goes for open releases whose soaks are over, and each then widens.
+- A tick that doesn't fail deals with every overdue device, which counts as silent, or loses its place if it never asked to install. It also widens every open release whose soak is over.
 - The console runs commands only for an operator whose token was accepted, and tells anyone else just `ERR denied`. PUBLISH, HALT, PAUSE, RESUME and SOAK succeed only once they're saved, and change only the model that they name. When HALT succeeds, that model is halted. After PAUSE the release is paused, and after RESUME it's open.
 - After SOAK the release has that length. It changes no other option, image, count, device or release, and nothing at all if the length is the same. A new length widens the wave exactly when it's open and soaking, and has served more than that length or the length is 0.
 - Of the console's commands only KEY can use a key, and only for the device that it names. The code that decides a device's answer can't use one at all.
@@ -127,12 +129,14 @@ Once the server has answered a datagram, a copy of it changes nothing, even afte
 ### Where the proofs stop
 - They take the libraries' word for the store, the disk, the token check and random numbers. Those about a file's bytes assume that no other program changes it meanwhile.
 - They're about calls that return, and don't rule out a panic. Each "exactly when" is proved of the rule in src/state.stet. That a good request gets as far as its rule, and is answered, is only tested.
-- Those about every change start from an empty data folder, and say nothing of one that was edited by hand. The rules that src/state_rules.stet names are also checked at run time, on the rows that a change touches.
+- Those about every change start from an empty data folder, and say nothing of one that was edited by hand. That an older build's folder opens as it was is only tested. The rules that src/state_rules.stet names are also checked at run time, on the rows that a change touches.
 
 ### What's only tested
 - That what's confirmed survives a crash. The tests run the real programs under simulated crashes and disk faults.
-- That the clock ticks once a second, and stands still while the server is down. So it's only tested that a soak's ticks add up to its length in real time.
-- How datagrams, keys, passes and console lines are encoded and read, which reason a refusal gives, and what STATUS and HISTORY show.
+- That the clock ticks once a second, and stands still while the server is down. So it's only tested that a soak or a deadline lasts its full length in real time.
+- That each device has a key of its own, and each address a pass of its own.
+- How datagrams and console lines are encoded and read, which reason a refusal gives, and that the console only says `OK` to a command that succeeded.
+- What STATUS and HISTORY show, including which operator made a decision.
 - That a copy is looked up as the same datagram, and that a restart ends every pass.
 - That a start finds every open or paused release whose copy is damaged, and that its findings are passed on to each request.
 - That a published image is the operator's file, that a download resumes, and that two runs of the client keep out of each other's way.
