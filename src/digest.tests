@@ -2,7 +2,7 @@
 import codec
 import sha256
 import server/scenarios { write_file }
-import /share/names { Image }
+import /share/names { Image, Version }
 import ./scene { command, counts, lamp, v1, v2, with_server }
 
 with scenarios
@@ -50,6 +50,44 @@ test "a digest is 64 hex digits, and every other refusal comes before a mismatch
     ] {
       reply = command("PUBLISH lamp {arguments} sha256={"0".repeat(64)}")
       expect reply.starts_with("ERR {rejection} ")
+    }
+  })
+}
+
+// What the operator's file may hold, where "abc" is the finished image.
+table Build | contents: Str {
+  finished  | "abc"
+  cut_short | "ab"
+  longer    | "abcd"
+  changed   | "abd"
+}
+
+data Attempt { held: Build, meant: Build, also_meant: Build? }
+type Attempts = List<Attempt> where it.size <= 6
+
+test "a PUBLISH with digests publishes exactly their bytes, or changes nothing" (
+  attempts: Attempts,
+) {
+  with_server(() => {
+    for number, attempt in attempts {
+      write_file("images/lamp.bin", attempt.held.contents)
+      var meant: List<Build> = [attempt.meant]
+      if attempt.also_meant is some(build) { meant.push(build) }
+      options = meant.map(build => "sha256={codec.hex(sha256.sha256(build.contents))}").join(" ")
+      version = Version { ..v2, patch: u16(number) }
+      before = (command("STATUS"), copies())
+      reply = command("PUBLISH lamp {version} lamp.bin {options}")
+      if meant.all(build => build == attempt.held) {
+        image = Image {
+          size: attempt.held.contents.size,
+          digest: sha256.sha256(attempt.held.contents),
+        }
+
+        expect reply == "OK" and lamp(1).ask(:check(v1)) == :offer(version, image)
+        expect lamp(1).ask(:block(version, 0)) == :block(attempt.held.contents.bytes)
+      } else {
+        expect reply == mismatch and (command("STATUS"), copies()) == before
+      }
     }
   })
 }
