@@ -25,6 +25,7 @@
     halt.
 13. Changing the soak never loses time that a wave has served, or takes back a widening.
 14. SOAK changes no other option, no image, no device's count and no other release.
+15. A PUBLISH that gives a digest publishes exactly those bytes, or changes nothing.
 
 ## Other rules
 The owner has settled these:
@@ -55,6 +56,8 @@ These follow from how the server works:
   again before RESUME.
 - If a wave got enough successes during a pause with no soak, a SOAK before RESUME begins one in
   full, and HISTORY shows `soaking` after `soak_set`.
+- A PUBLISH that gives `sha256` more than once has to match each. Any other option takes its last
+  value.
 - A bare `0` is a soak of `0s`, in PUBLISH and in SOAK.
 - A permission that was saved just before a halt may arrive just after it. The halt's counts
   include that device.

@@ -52,6 +52,9 @@ Each model has its own rollout, with its own waves and counts. The first devices
 | `download` | 1h | A device that hasn't asked to install by then gives up its place, and isn't counted |
 | `silence` | 30m | A device that hasn't reported this long after its first permission counts as silent, until it does |
 | `soak` | 0s | How long a wave has to keep enough successes before it widens, up to a year. SOAK can change it later |
+| `sha256` | | The image's SHA-256, as 64 hex digits in either case. A file with another gets `ERR digest`, and nothing changes or is kept |
+
+**Without `sha256`, a file that's still being written is published as far as it has got.** Devices are then told to install that part, and the finished file needs a newer version. Take the digest from where the image was built.
 
 ### Soaking
 With a `soak`, each wave begins to soak when it has the successes that it needs, and widens by itself once the whole soak has passed. Everything else goes on meanwhile. If a failure replaces a success and leaves too few, the soak is off, and it begins again in full when there are enough. Like a deadline, it only counts the time in which the server is running and can save. STATUS shows the whole seconds left, as ` soak_left=90s`.

@@ -1,11 +1,13 @@
 // Parses an operator's line into a command. README.md lists them.
+import codec
 import time
 import /share/names { Model, Serial, Version }
+import ./images { Digest }
 import ./policy { FirstWave, Growth, Policy, Soak, Tolerance, Window }
 import ./rejection { Rejection }
 
 pub type Command =
-  | publish(model: Model, version: Version, file: Text, policy: Policy)
+  | publish(model: Model, version: Version, file: Text, options: Options)
   | halt(model: Model, version: Version)
   | pause(model: Model, version: Version)
   | resume(model: Model, version: Version)
@@ -14,12 +16,15 @@ pub type Command =
   | key(model: Model, serial: Serial)
   | status(model: Model?)
 
+// A later option replaces an earlier one, except that the image has to match every digest.
+pub data Options { policy: Policy = Policy {}, digests: List<Digest> = [] }
+
 pub fn parse(line: [u8]) -> Command {
   text = line.utf8() else fail Rejection.unknown
   words = text.words().list()
   match words[..] {
     ["PUBLISH", model, version, file, ..] =>
-      :publish(parse_model(model), parse_version(version), file, parse_policy(words[4..]))
+      :publish(parse_model(model), parse_version(version), file, parse_options(words[4..]))
     ["HALT", model, version] => :halt(parse_model(model), parse_version(version))
     ["PAUSE", model, version] => :pause(parse_model(model), parse_version(version))
     ["RESUME", model, version] => :resume(parse_model(model), parse_version(version))
@@ -44,23 +49,24 @@ fn parse_serial(word: Str) -> Serial { Serial.of(word) else fail Rejection.name 
 
 fn parse_version(word: Str) -> Version { Version.read(word) else fail Rejection.version }
 
-fn parse_policy(options: [Str]) -> Policy {
-  var policy = Policy {}
-  for option in options { set_option(edit policy, option) else fail Rejection.option }
-  policy
+fn parse_options(words: [Str]) -> Options {
+  var options = Options {}
+  for word in words { set_option(edit options, word) else fail Rejection.option }
+  options
 }
 
 // Returns none if the option is unknown, or its value is out of range.
-fn set_option(edit policy: Policy, option: Str) -> ()? {
+fn set_option(edit options: Options, option: Str) -> ()? {
   (name, given) = option.cut('=')
   value = try given
   match name {
-    "first" => policy.first = try FirstWave.of(try value.parse_digits(10))
-    "growth" => policy.growth = try Growth.of(try value.parse_digits(10))
-    "tolerance" => policy.tolerance = try Tolerance.of(try value.parse_digits(10))
-    "download" => policy.download = try parse_window(value)
-    "silence" => policy.silence = try parse_window(value)
-    "soak" => policy.soak = try parse_soak(value)
+    "first" => options.policy.first = try FirstWave.of(try value.parse_digits(10))
+    "growth" => options.policy.growth = try Growth.of(try value.parse_digits(10))
+    "tolerance" => options.policy.tolerance = try Tolerance.of(try value.parse_digits(10))
+    "download" => options.policy.download = try parse_window(value)
+    "silence" => options.policy.silence = try parse_window(value)
+    "soak" => options.policy.soak = try parse_soak(value)
+    "sha256" => options.digests.push(try Digest.of(try codec.from_hex(value)))
     else => return none
   }
 
@@ -84,8 +90,8 @@ expect parse("PUBLISH lamp 1.0.0") fails :arguments
 expect parse("PUBLISH lämp 1.0.0 a.bin") fails :name
 expect parse("PUBLISH lamp 1.0 a.bin") fails :version
 
-expect parse("PUBLISH lamp 1.0.0 a.bin tolerance=0 first=3") is :publish(_, _, _, policy)
-  and policy == Policy { first: 3, growth: 5, tolerance: 0 }
+expect parse("PUBLISH lamp 1.0.0 a.bin tolerance=0 first=3") is :publish(_, _, _, options)
+  and options.policy == Policy { first: 3, growth: 5, tolerance: 0 }
 
 test "an option that's unknown or out of range is rejected" {
   option = each("first", "first=", "first=0", "growth=1", "tolerance=50", "tolerance=-1", "size=1")
@@ -94,7 +100,7 @@ test "an option that's unknown or out of range is rejected" {
 
 test "a soak is whole seconds, from none to a year" {
   for (text, soak) in [("0", 0), ("0s", 0), ("1h30m", 5_400), ("1y", 31_536_000)] {
-    expect parse_policy(["soak={text}"]).soak == soak
+    expect parse_options(["soak={text}"]).policy.soak == soak
     expect parse("SOAK lamp 1.0.0 {text}") is :soak(_, _, length) and length == soak
   }
 

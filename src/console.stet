@@ -87,9 +87,9 @@ fn run(
   damaged: Damaged,
 ) -> Text {
   // A change is only confirmed once it's saved, for the release that was named.
-  claim if succeeds and command is :publish(model, version, _, policy) {
+  claim if succeeds and command is :publish(model, version, _, given) {
     any images.keep returned image {
-      State.publish(_, (model, version), image, policy, operator, _) returned _
+      State.publish(_, (model, version), image, given.policy, operator, _) returned _
     } and saved_state.Database.change returned _
   }
 
@@ -115,20 +115,26 @@ fn run(
 
   claim saved_state.Database.change.calls.size <= 1
 
+  // The harm: a release has other bytes than the operator meant, even if PUBLISH then fails.
+  claim before State.publish(_, _, image, _, _, _) {
+    command is :publish(_, _, _, given)
+      and every digest in given.digests { digest[..] == image.digest[..] }
+  }
+
   // No other command's reply, or refusal, can depend on a key.
   claim before fleet.device_key(_, model, serial) { command == :key(model, serial) }
   claim never uses keys except [fleet.device_key]
 
   match command {
-    :publish(model, version, file, policy) => {
+    :publish(model, version, file, given) => {
       // The change checks this again. Asking now saves copying an image that would be rejected.
       database.state().check_is_newer(model, version)
-      image = images.keep(data, images.read_new(image_folder, file))
+      image = images.keep(data, images.read_new(image_folder, file), given.digests)
       database.change(rules.no_caller(), (state, tx) => {
         claim if succeeds { state.rollouts.row((model, version))?.image == some(image) }
         claim state.differs_only_in_model(old state, model) and state.has_same_installs(old state)
 
-        state.publish((model, version), image, policy, operator, tx.now)
+        state.publish((model, version), image, given.policy, operator, tx.now)
       })
 
       "OK"

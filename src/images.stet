@@ -14,6 +14,9 @@ import ./state { RolloutKey, State }
 // The live releases whose copies were missing, unreadable or changed when the server started.
 pub type Damaged = Set<RolloutKey>
 
+// The SHA-256 that an operator says an image has.
+pub type Digest = List<u8> where it.size == 32
+
 // Returns the contents of a file in the operator's folder.
 pub fn read_new(folder: Path, name: Str) -> List<u8> fails Rejection {
   path = folder.inside(name) else fail :file
@@ -23,15 +26,28 @@ pub fn read_new(folder: Path, name: Str) -> List<u8> fails Rejection {
 }
 
 // The copy is on disk when this returns, so a saved release always has its image.
-pub fn keep(data: Path, contents: [u8]) -> Image {
+pub fn keep(data: Path, contents: [u8], digests: [Digest]) -> Image {
   claim if succeeds {
     result.size == contents.size
       and result.digest == sha256.sha256(contents)
       and io.save(path_of(data, result), contents, true) returned _
   }
 
+  // Bytes that the operator didn't mean are refused before the disk is touched.
+  spec is_meant = every digest in digests { digest[..] == sha256.sha256_of(contents)[..] }
+  claim if not is_meant {
+    fails Rejection
+      and io.make_folders never called
+      and file_changes.remove_temps never called
+      and io.save never called
+  }
+
+  claim if is_meant { never fails Rejection.digest }
+  claim never uses files except [io.make_folders, file_changes.remove_temps, io.save]
+
   size = ImageSize.of(contents.size) else fail Rejection.size
   image = Image { size, digest: sha256.sha256(contents) }
+  if digests.any(digest => digest[..] != image.digest[..]) { fail Rejection.digest }
   io.make_folders("{data}/images")
   _ = file_changes.remove_temps("{data}/images")  // A crash may have left part of another image.
   io.save(path_of(data, image), contents)

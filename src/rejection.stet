@@ -5,9 +5,10 @@ pub table Rejection | message: Str {
   arguments         | "that's the wrong number of arguments"
   name              | "a model or a serial is 1 to 64 printable ASCII characters"
   version           | "a version is three numbers up to 65535, such as 1.4.2"
-  option            | "use first=1..1000000000 growth=2..1000 tolerance=0..49 download=1s..1y silence=1s..1y soak=0s..1y"
+  option            | "use first=1..1000000000 growth=2..1000 tolerance=0..49 download=1s..1y silence=1s..1y soak=0s..1y sha256=<64 hex digits>"
   file              | "that file isn't in the images folder, or can't be read"
   size              | "an image has from 1 byte to 256 MiB"
+  digest            | "that file's SHA-256 isn't the one given"
   missing           | "there's no such release"
   superseded        | "a newer release has replaced that one, so name the newer"
   halted            | "that release is halted for good, so publish a newer one"
