@@ -136,7 +136,8 @@ test "SOAK needs a length, and a newest release that isn't halted" {
     }
 
     for length in ["5", "-1s", "1500ms", "366d", "soak=1h"] {
-      expect command("SOAK lamp 2.0.1 {length}").starts_with("ERR option ")
+      expect command("SOAK lamp 2.0.1 {length}")
+        == "ERR option a soak is from 0s to 1y, such as 10m"
     }
 
     expect command("HALT lamp 2.0.1") == "OK"
