@@ -136,3 +136,23 @@ test "a shutdown doesn't wait for an idle operator" {
     expect since.exit_codes() == [0] and checkpoint().at - since.at < 1000
   })
 }
+
+test "a command accepts every value that its ERR option suggests" {
+  with_server(() => {
+    expect command("PUBLISH lamp 2.0.0 fw.bin") == "OK"
+    start_of_line = each("PUBLISH MODEL 2.0.0 fw.bin", "SOAK lamp 2.0.0")
+    advice = command("{start_of_line} wrong").strip_prefix("ERR option ") else ""
+    var values = List<Text>()
+    for word in advice.words() {
+      match (word.cut('=').0, word.cut_text("..")) {
+        (name, (low, some(high))) => values.append([Text(low), "{name}={high}"])
+        else => if word[0].is_digit() { values.push(word.trim_suffix(",")) }
+      }
+    }
+
+    expect not values.is_empty()
+    for number, value in values {
+      expect command("{start_of_line.replace("MODEL", "model-{number}")} {value}") == "OK"
+    }
+  })
+}
