@@ -28,11 +28,8 @@ pub fn parse(line: [u8]) -> Command {
     ["HALT", model, version] => :halt(parse_model(model), parse_version(version))
     ["PAUSE", model, version] => :pause(parse_model(model), parse_version(version))
     ["RESUME", model, version] => :resume(parse_model(model), parse_version(version))
-    ["SOAK", model, version, length] => :soak(
-      parse_model(model),
-      parse_version(version),
-      parse_soak(length) else fail Rejection.option,
-    )
+    ["SOAK", model, version, length] =>
+      :soak(parse_model(model), parse_version(version), parse_soak(length) else fail Rejection.soak)
     ["HISTORY", model, version] => :history(parse_model(model), parse_version(version))
     ["KEY", model, serial] => :key(parse_model(model), parse_serial(serial))
     ["STATUS"] => :status(none)

@@ -47,7 +47,7 @@ pub fn handle_connection(
     line = connection.read_line(max_line_size)
     reply = run(commands.parse(line), operator, fleet_key, image_folder, data, damaged) catch e {
       match e {
-        Rejection(reason) => "ERR {reason.name} {reason.message}"
+        Rejection(reason) => "ERR {reason.word()} {reason.message}"
         else => {
           Log.line("a command failed: {e}")
           "ERR down it may or may not have been saved"
