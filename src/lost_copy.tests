@@ -5,7 +5,7 @@ import tasks
 import server/scenarios {
   Checkpoint, checkpoint, main_host, remove_file, set_disk_fault, start, wait, write_file,
 }
-import /share/names { Image, Version }
+import /share/names { Image, Model, Version }
 import ./scene { command, counts, Device, lamp, v1, v2, with_server }
 
 with scenarios
@@ -113,5 +113,150 @@ test "a failure to read the copy that may pass marks nothing" {
     expect lamp(1).ask(:block(v2, 2)) == :refused(:busy)
     expect not command("STATUS").contains("damaged") and not since.was_logged("restore")
     expect_download(lamp(2), v2, :lamp)
+  })
+}
+
+type Product = lamp | fan | bell
+
+type Step =
+  | publish(Product, Build)
+  | lose(Build, Loss)
+  | restore(Build)
+  | fetch(Product)
+  | pause(Product)
+  | halt(Product)
+  | restart
+
+type Steps = List<Step> where it.size <= 12
+
+data Release { build: Build, version: Version = v2, is_live: Bool = true, is_damaged: Bool = false }
+
+// What README.md says that the server knows: each model's newest release, and its warnings so far.
+data World {
+  releases: List<Release> = [
+    Release { build: :lamp },
+    Release { build: :lamp },
+    Release { build: :bell },
+  ],
+  warnings: List<Int> = [0, 0, 0],
+  lost: Set<Build> = Set(),
+}
+
+fn World.find(edit self, build: Build) {
+  if not @lost.has(build) { return }
+  for at in 0..@releases.size {
+    edit release = @releases[at]
+    if release.is_live and release.build == build and not release.is_damaged {
+      release.is_damaged = true
+      @warnings[at] += 1
+    }
+  }
+}
+
+fn Product.device(self) -> Device { Device { model: Model(@name), serial: "1" } }
+
+fn World.take_step(edit self, step: Step) {
+  match step {
+    :publish(product, build) => {
+      version = Version { ..v2, patch: @releases[Int(product)].version.patch + 1 }
+      publish("{product.name} {version}", build)
+      @releases[Int(product)] = Release { build, version }
+      @lost.swap_remove(build)
+    }
+    :lose(build, loss) => {
+      build.lose(loss)
+      @lost.add(build)
+    }
+    :restore(build) => {
+      write_file(build.path(), build.bytes())
+      @lost.swap_remove(build)
+    }
+    :fetch(product) => {
+      Release { build, version, is_live, is_damaged } = copy @releases[Int(product)]
+      _ = product.device().ask(:block(version, 2))
+      if is_live and not is_damaged { @find(build) }
+    }
+    :pause(product) => _ = command("PAUSE {product.name} {@releases[Int(product)].version}")
+    :halt(product) => {
+      expect command("HALT {product.name} {@releases[Int(product)].version}") == "OK"
+      @releases[Int(product)].is_live = false
+    }
+    :restart => {
+      start([])
+      for edit release in @releases { release.is_damaged = false }
+      for build in Build.all { @find(build) }
+    }
+  }
+}
+
+test "a release is held back exactly while it's known to be damaged, whenever that was found" (
+  first_loss: Loss,
+  steps: Steps,
+) {
+  with_server(() => {
+    var world = World {}
+    since = checkpoint()
+    for product in Product.all {
+      publish("{product.name} 2.0.0", world.releases[Int(product)].build)
+    }
+
+    for step in [Step.lose(:lamp, first_loss)] + steps {
+      world.take_step(step)
+      for product in Product.all {
+        release = world.releases[Int(product)]
+        is_held_back = release.is_live and release.is_damaged
+        reply = product.device().ask(:check(v1))
+        expect (reply == :refused(:busy)) == is_held_back
+        expect is_marked(product.name) == is_held_back
+        expect warnings(since, product.name) == world.warnings[Int(product)]
+      }
+    }
+  })
+}
+
+test "a check that's waiting for the disk when the loss is found gets no offer" {
+  with_server(() => {
+    start_three()
+    Build.lamp.lose(each(Loss.all))
+    since = checkpoint()
+    set_disk_fault(:slow(2s))
+    (reply, _) = tasks.all(
+      () => lamp(2).ask(:check(v1)),
+      () => {
+        wait(1s)
+        finds = tasks.map_index(2, i => lamp(1).ask(:block(v2, 2), "{i}"))
+        expect finds.all(found => found == :refused(:busy))
+      },
+    )
+
+    expect reply == :refused(:busy) and warnings(since, "lamp") == 1
+  })
+}
+
+test "a release that's published as a loss is found is held back unless it mended the copy" {
+  with_server(() => {
+    start_three()
+    since = checkpoint()
+
+    // PUBLISH waits for the disk at each step, and the loss comes during any of them.
+    set_disk_fault(:slow(1s))
+    delay = 1s * each(0..6) + 500ms
+    _ = tasks.all(
+      () => publish("plug 2.0.0", :lamp),
+      () => {
+        wait(delay)
+        Build.lamp.lose(:cut_short)
+        find_loss()
+      },
+    )
+
+    set_disk_fault(:ok)
+    plug = Device { model: "plug", serial: "1" }
+    if scenarios.read_file_bytes(Build.lamp.path()) == Build.lamp.bytes() {
+      expect warnings(since, "plug") == 0
+      expect_download(plug, v2, :lamp)
+    } else {
+      expect plug.ask(:check(v1)) == :refused(:busy) and warnings(since, "plug") == 1
+    }
   })
 }
