@@ -17,7 +17,7 @@
 7. Nobody without a device's key can speak for it, even by repeating what it said, or make up a
    reply to it.
 8. A mistake in the fleet key never counts against a release.
-9. The server never offers an image that it has found damaged.
+9. The server never offers an image that it has found damaged, whenever it found that.
 10. A wave widens only after it has had enough successes throughout its whole soak, not counting
     time paused. The soak's length is the one that was last set, by PUBLISH or SOAK.
 11. A paused release gives no new place or first permission, and never widens.
@@ -68,6 +68,13 @@ These follow from how the server works:
 - Calling with the new version doesn't count as a report.
 - A device that lost its place competes for one like any other, and keeps the blocks that it has.
 - A rollout's image and options can't be changed once it's published, apart from its soak.
+- A copy that's cut short is found by the first request for a block that it lacks. The blocks before
+  the cut are served until then.
+- A copy is missing if a folder has its name. One that the server may not read is only marked by a
+  start.
+- A check that's waiting for the disk when a copy is found lost gets `busy`, but keeps the place that
+  it was taking, as if its offer had been lost.
+- A release that's published just as its copy is lost is marked at once, and PUBLISH still says OK.
 - Publishing a damaged image's bytes again mends its copy, but another release that shares the copy
   stays marked until the next start.
 - A copy of a datagram gets no reply while the server remembers it, and `retry` after that. A copy of

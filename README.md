@@ -90,7 +90,9 @@ It listens on 127.0.0.1, and the first line has to be `AUTH token`. A reply is `
 | `KEY model serial` | The key to build into that device |
 
 ## A damaged image
-At each start, the server checks every open or paused release's copy in the data folder. If one is missing, unreadable or changed, it logs the model, the version and the file to restore. While that release is open or paused, its STATUS line ends with ` image=damaged`, and devices get `busy` in place of an offer or a block, and take no place. Installs, reports and deadlines go on. Restore the file and restart, or publish a newer version. Damage that comes later is only found at the next start.
+At each start, the server checks every open or paused release's copy in the data folder. If one is missing, unreadable or changed, it logs the model, the version and the file to restore. It does the same, once for each open or paused release that uses the copy, as soon as a request for a block finds it missing or too short. A failure that may pass, such as too many open files, only gets that request `busy`. **Changed bytes are still only found at the next start.**
+
+While a damaged release is open or paused, its STATUS line ends with ` image=damaged`, and devices get `busy` in place of an offer or a block, and take no place. Installs, reports and deadlines go on. Restore the file and restart, or publish a newer version.
 
 ## Replayed datagrams
 Once the server has answered a datagram, a copy of it changes nothing, even after a restart. It remembers up to 65,536 datagrams in about 2 MB, apart from requests for blocks, and only forgets one when it ends the pass that it came with. When that memory fills, it looks for a device that's flooding it, and ends just that one's passes. Otherwise every device needs a new pass, which costs it one `retry`. Downloads go on with their old ones.
@@ -115,7 +117,7 @@ The proofs count time in *ticks* of the server's own clock, which is meant to ti
 - An offer, a block, `permitted` and `recorded` are each decided for the very device, version and outcome in the request. All but a block are only sent once the store says that the change is saved.
 - Permission is granted exactly when the device has a place and hasn't reported, and the rollout is open, or is paused and the device had permission already. So a halted model is refused even for a device that had permission before.
 - An offer is only of the model's newest release, if that's open or paused and newer than what's running. It's then made exactly when the device has a place and hasn't reported, or can take a free place and there's no pause. It names that release's image. A block is the right part of the server's copy of that image.
-- The exception is a release that was found damaged when the server started, which gives no offer, place or block.
+- The exception is a release that's marked as damaged. No offer or block of it is decided after that, even for a check that was already waiting for the disk, and a later request takes no place in it. A mark stays for as long as the server runs.
 - A report is accepted exactly when the device had permission, and a success never hides a failure.
 - A request changes no other device's standing, and no other release or model. Nor does a device's silence.
 
@@ -125,6 +127,7 @@ The proofs count time in *ticks* of the server's own clock, which is meant to ti
 - A check, a command, a tick or a missed deadline never counts as a device's report, or gives it permission.
 - A tick that doesn't fail deals with every overdue device, which counts as silent, or loses its place if it never asked to install. It also widens every open release whose soak is over.
 - The console runs commands only for an operator whose token was accepted, and tells anyone else just `ERR denied`. PUBLISH, HALT, PAUSE, RESUME and SOAK succeed only once they're saved, and change only the model that they name. When HALT succeeds, that model is halted. After PAUSE the release is paused, and after RESUME it's open.
+- A release has every digest that its PUBLISH gave. If the bytes that were read have another, PUBLISH is refused before any of them is written. One whose digests all match never gets `ERR digest`.
 - After SOAK the release has that length. It changes no other option, image, count, device or release, and nothing at all if the length is the same. A new length widens the wave exactly when it's open and soaking, and has served more than that length or the length is 0.
 - Of the console's commands only KEY can use a key, and only for the device that it names. The code that decides a device's answer can't use one at all.
 - The client hands over an image only if its SHA-256 is the offer's and the server's last reply was permission for that version. It only trusts a reply that's signed for the request that it has just made, with a new random nonce.
@@ -141,7 +144,7 @@ The proofs count time in *ticks* of the server's own clock, which is meant to ti
 - How datagrams and console lines are encoded and read, which reason a refusal gives, and that the console only says `OK` to a command that succeeded.
 - What STATUS and HISTORY show, including which operator made a decision.
 - That a copy is looked up as the same datagram, and that a restart ends every pass.
-- That a start finds every open or paused release whose copy is damaged, and that its findings are passed on to each request.
+- That a start, or a request for a block, marks and logs just the open or paused releases whose copy it finds damaged.
 - That a published image is the operator's file, that a download resumes, and that two runs of the client keep out of each other's way.
 - That no key or token reaches the log or the disk, and no token a reply.
 
@@ -159,4 +162,4 @@ The tests also compare the rules with a plain model. test/fleet.py runs the buil
 ## Where things are
 - **share/** has the names, the datagrams and the check of an image's file, and **src/device/** is the client.
 - **src/policy.stet** and **src/rollout.stet** decide when to soak, widen and halt. **src/state.stet** has the stored tables, and **src/state_rules.stet** the rules for every change.
-- **src/udp.stet** and **src/answers.stet** serve devices, **src/replays.stet** knows copies of datagrams, **src/console.stet** serves operators, and **src/timekeeper.stet** notices silence and ends soaks.
+- **src/udp.stet** and **src/answers.stet** serve devices, **src/replays.stet** knows copies of datagrams, **src/images.stet** keeps the images, **src/damage.stet** remembers which are damaged, **src/console.stet** serves operators, and **src/timekeeper.stet** notices silence and ends soaks.

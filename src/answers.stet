@@ -3,17 +3,22 @@ import server/rules
 import server/saved_state
 import /share/names { Model, Serial, Version }
 import /share/wire { Refusal, Reply, Request }
-import ./images { Damaged }
+import ./damage { Damaged, Findings }
+import ./images
 import ./state { check_is_not_paused, database, InstallKey, State }
 
-pub fn answer(request: Request, data: Path, damaged: Damaged) -> Reply {
+pub fn answer(request: Request, data: Path) -> Reply {
   // A failure never passes for a yes.
   claim result is :refused(_) or try_to_answer(request) returned result
 
   // The harm: a device is sent an image that's known to be damaged.
-  claim if result is :offer(version, _) { not damaged.has((request.model, version)) }
+  claim if result is :offer(version, _) {
+    is_unmarked(request.model, version)
+      and after saved_state.Database.change returned _ { Findings.known called }
+  }
+
   claim if result is :block(_) {
-    request.question is :block(version, _) and not damaged.has((request.model, version))
+    request.question is :block(version, _) and is_unmarked(request.model, version)
   }
 
   // A request for a block changes nothing, so a copy of one can be answered.
@@ -22,7 +27,7 @@ pub fn answer(request: Request, data: Path, damaged: Damaged) -> Reply {
   // It's given no key and can't get one, so no answer can give a key away.
   claim never uses keys
 
-  try_to_answer(request, data, damaged) catch e {
+  try_to_answer(request, data) catch e {
     match e {
       Refusal(refusal) => :refused(refusal)
       else => {
@@ -33,7 +38,7 @@ pub fn answer(request: Request, data: Path, damaged: Damaged) -> Reply {
   }
 }
 
-fn try_to_answer(request: Request, data: Path, damaged: Damaged) -> Reply {
+fn try_to_answer(request: Request, data: Path) -> Reply {
   // Each kind of yes answers just its own question, and comes from the State's rule for this device
   // and this version.
   claim if succeeds {
@@ -43,7 +48,7 @@ fn try_to_answer(request: Request, data: Path, damaged: Damaged) -> Reply {
       :block(version, index) => result is :block(bytes)
         and any State.place_of(_, key) returned rollout {
           key == key_of(request, version)
-            and images.read_block(data, rollout.image, index) returned bytes
+            and images.fetch_block(data, rollout.image, index) returned bytes
         }
       :install(version) =>
         result is :permitted and State.permit(_, key_of(request, version), _) returned _
@@ -66,6 +71,7 @@ fn try_to_answer(request: Request, data: Path, damaged: Damaged) -> Reply {
   }
 
   Request { model, serial, question, .. } = request
+  damaged = Findings.known()
   match question {
     :check(running) => {
       screen_check(database.state(), model, serial, running, damaged)
@@ -86,12 +92,14 @@ fn try_to_answer(request: Request, data: Path, damaged: Damaged) -> Reply {
         offer
       })
 
+      // Its copy may have been found lost while the change waited for the disk.
+      if Findings.known().has((model, version)) { fail Refusal.busy }
       :offer(version, image)
     }
     :block(version, index) => {
       image = database.state().place_of((model, version, serial)).image
       if damaged.has((model, version)) and images.has_block(image, index) { fail Refusal.busy }
-      :block(images.read_block(data, image, index))
+      :block(images.fetch_block(data, image, index))
     }
     :install(version) => {
       database.change(rules.no_caller(), (state, tx) => {
@@ -136,6 +144,10 @@ fn screen_check(state: State, model: Model, serial: Serial, running: Version, da
   (version, rollout) = state.release_for(model, serial, running)
   if damaged.has((model, version)) { fail Refusal.busy }
   if not state.installs.has((model, version, serial)) { check_is_not_paused(rollout) }
+}
+
+spec fn is_unmarked(model: Model, version: Version) -> Bool {
+  last Findings.known() returned damaged and not damaged.has((model, version))
 }
 
 spec fn key_of(request: Request, version: Version) -> InstallKey {

@@ -8,8 +8,9 @@ import server/listener
 import server/rules
 import server/saved_state
 import ./commands { Command }
+import ./damage { Findings }
 import ./fleet
-import ./images { Damaged }
+import ./images
 import ./listings
 import ./rejection { Rejection }
 import ./state { database, State }
@@ -28,10 +29,9 @@ pub fn handle_connection(
   fleet_key: keys.Key,
   image_folder: Path,
   data: Path,
-  damaged: Damaged,
 ) {
   // A command only runs for an operator who has signed in, and under that operator's name.
-  claim before run(_, operator, _, _, _, _) { sign_in returned some(operator) }
+  claim before run(_, operator, _, _, _) { sign_in returned some(operator) }
   claim never uses saved_state.Store except [run]
   claim never uses keys except [run]
 
@@ -45,7 +45,7 @@ pub fn handle_connection(
   loop {
     connection.mark_idle()  // A shutdown doesn't wait for a connection that is between commands.
     line = connection.read_line(max_line_size)
-    reply = run(commands.parse(line), operator, fleet_key, image_folder, data, damaged) catch e {
+    reply = run(commands.parse(line), operator, fleet_key, image_folder, data) catch e {
       match e {
         Rejection(reason) => "ERR {reason.word()} {reason.message}"
         else => {
@@ -84,7 +84,6 @@ fn run(
   fleet_key: keys.Key,
   image_folder: Path,
   data: Path,
-  damaged: Damaged,
 ) -> Text {
   // A change is only confirmed once it's saved, for the release that was named.
   claim if succeeds and command is :publish(model, version, _, given) {
@@ -137,6 +136,7 @@ fn run(
         state.publish((model, version), image, given.policy, operator, tx.now)
       })
 
+      images.look_for_loss(data, image)
       "OK"
     }
     :halt(model, version) => {
@@ -190,7 +190,7 @@ fn run(
     }
     :history(model, version) => listing(listings.history(database.state(), (model, version)))
     :key(model, serial) => "OK {codec.hex(fleet.device_key(fleet_key, model, serial))}"
-    :status(model) => listing(listings.status(database.state(), model, damaged))
+    :status(model) => listing(listings.status(database.state(), model, Findings.known()))
   }
 }
 

@@ -1,18 +1,18 @@
 // The server's own copies of published images. It serves those, so that overwriting the operator's
 // file can't change a release that's under way.
 import codec
-import error
 import file_changes
 import io
 import sha256
 import /share/image_file { has_digest }
 import /share/names { Image, ImageSize, max_image_size }
 import /share/wire { block_size, Refusal }
+import ./damage { Damaged, Findings }
 import ./rejection { Rejection }
-import ./state { RolloutKey, State }
+import ./state { database, RolloutKey, State }
 
-// The live releases whose copies were missing, unreadable or changed when the server started.
-pub type Damaged = Set<RolloutKey>
+// A copy is missing or too short.
+data Lost {}
 
 // The SHA-256 that an operator says an image has.
 pub type Digest = List<u8> where it.size == 32
@@ -60,12 +60,16 @@ pub fn find_damaged(data: Path, state: State) -> Damaged {
   for (release, rollout) in state.rollouts.all().to_list() {
     if not rollout.phase.is_live() { continue }
     if verdicts.get_or_insert_by(rollout.image, () => is_sound(data, rollout.image)) { continue }
-    (model, version) = release
-    Log.line("{model} {version}: its image is damaged, so restore {path_of(data, rollout.image)}")
+    log_damage(data, release, rollout.image)
     damaged.add(release)
   }
 
   damaged
+}
+
+fn log_damage(data: Path, release: RolloutKey, image: Image) {
+  (model, version) = release
+  Log.line("{model} {version}: its image is damaged, so restore {path_of(data, image)}")
 }
 
 fn is_sound(data: Path, image: Image) -> Bool {
@@ -83,7 +87,33 @@ fn is_sound(data: Path, image: Image) -> Bool {
 
 pub fn has_block(image: Image, index: u32) -> Bool { Int(index) * block_size < image.size }
 
-pub fn read_block(data: Path, image: Image, index: u32) -> List<u8> {
+// Nothing waits between finding a copy lost and marking its releases, so none is offered meanwhile,
+// and one that mends the copy isn't marked.
+pub fn fetch_block(data: Path, image: Image, index: u32) -> List<u8> {
+  claim if succeeds { read_block(data, image, index) returned result }
+  claim mark_releases(data, image) called == (read_block failed Lost)
+
+  read_block(data, image, index) catch Lost(_) {
+    mark_releases(data, image)
+    fail Refusal.busy
+  }
+}
+
+// A loss that was found while a release was being saved has missed that release, so this looks
+// again. Any other failure is left for a device's request to meet.
+pub fn look_for_loss(data: Path, image: Image) {
+  _ = fetch_block(data, image, u32((image.size - 1) / block_size)) catch _ { return }
+}
+
+fn mark_releases(data: Path, image: Image) {
+  for (release, rollout) in database.state().rollouts.all().to_list() {
+    if rollout.phase.is_live() and rollout.image == image and Findings.mark(release) {
+      log_damage(data, release, image)
+    }
+  }
+}
+
+fn read_block(data: Path, image: Image, index: u32) -> List<u8> {
   // A block is just that part of the stored copy, if nothing else changes the copy meanwhile.
   claim never uses files except [files.read]
   claim every stored: List<u8> {
@@ -95,8 +125,15 @@ pub fn read_block(data: Path, image: Image, index: u32) -> List<u8> {
 
   if not has_block(image, index) { fail Refusal.no_such_block }
   start = Int(index) * block_size
-  io.open(path_of(data, image)).read_exact(start, min(block_size, image.size - start))
-    else fail error.other("the copy of image {codec.hex(image.digest)} is cut short")
+  block = io.open(path_of(data, image))
+      .read_exact(start, min(block_size, image.size - start)) catch io.Error {
+        reason: :missing | :not_folder | :is_folder,
+        ..,
+      } {
+    none
+  }
+
+  block else fail Lost {}
 }
 
 fn path_of(data: Path, image: Image) -> Path { "{data}/images/{codec.hex(image.digest)}" }

@@ -1,6 +1,6 @@
 // What the console shows the operator.
 import /share/names { Model }
-import ./images { Damaged }
+import ./damage { Damaged }
 import ./policy { Count, Counts, Policy }
 import ./rejection { Rejection }
 import ./state { RolloutKey, State }

@@ -9,8 +9,9 @@ import server/config
 import server/listener
 import server/saved_state
 import ./console
+import ./damage { Findings, Marks }
 import ./fleet
-import ./images { Damaged }
+import ./images
 import ./state { database }
 import ./timekeeper
 import ./udp
@@ -24,8 +25,8 @@ data Options is cli.Cli {
 }
 
 // Runs until the console's listener shuts down, which cancels it.
-fn serve_devices(socket: net.Socket, fleet_key: keys.Key, data: Path, damaged: Damaged) {
-  tasks.cancel_when(() => udp.serve(socket, fleet_key, data, damaged), timekeeper.run)
+fn serve_devices(socket: net.Socket, fleet_key: keys.Key, data: Path) {
+  tasks.cancel_when(() => udp.serve(socket, fleet_key, data), timekeeper.run)
   if not tasks.is_canceled() {
     Log.line("the devices' socket failed")
     tasks.quit(1)
@@ -41,7 +42,8 @@ fn main() {
   claim before listener.serve() { fleet.own_folder returned _ }
 
   // Devices are answered in the light of what the check of the images found.
-  claim before udp.serve(_, _, _, known) {
+  claim before udp.serve() { Marks.new returned _ }
+  claim before Marks.new(known) {
     any images.find_damaged(_, _) returned found { identical(found, known) }
   }
 
@@ -53,26 +55,26 @@ fn main() {
   with saved_state.Store = database.open_in(data) {
     fleet.own_folder(fleet_key)
     _serving = serving.begin()
-    damaged = images.find_damaged(data, database.state())
-    socket = net.listen_udp(options.listen.host, options.listen.port)
-    has_listened = database.upkeep().run(
-      () => listener.serve(
-        "127.0.0.1",
-        options.console,
-        console.options,
-        port => Console.line("ready, with the console at port {port}"),
-        connection => console.handle_connection(
-          edit connection,
-          operators,
-          fleet_key,
-          image_folder,
-          data,
-          damaged,
-        ),
-        console.send_goodbye,
-        background: () => serve_devices(socket, fleet_key, data, damaged),
+    with Findings = Marks(images.find_damaged(data, database.state())) {
+      socket = net.listen_udp(options.listen.host, options.listen.port)
+      has_listened = database.upkeep().run(
+        () => listener.serve(
+          "127.0.0.1",
+          options.console,
+          console.options,
+          port => Console.line("ready, with the console at port {port}"),
+          connection => console.handle_connection(
+            edit connection,
+            operators,
+            fleet_key,
+            image_folder,
+            data,
+          ),
+          console.send_goodbye,
+          background: () => serve_devices(socket, fleet_key, data),
+        )
       )
-    )
-    if not has_listened { tasks.quit(1) }
+      if not has_listened { tasks.quit(1) }
+    }
   }
 }

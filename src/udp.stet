@@ -6,14 +6,13 @@ import tasks
 import /share/wire { DeviceKey, Reply, Request }
 import ./answers
 import ./fleet
-import ./images { Damaged }
 import ./replays { DatagramId, Memory, Replays, Verdict }
 
 data Datagram { sender: net.Peer, bytes: List<u8> }
 
 // Gives each datagram a task of its own, so one that waits for the disk holds up no other. Returns
 // when it's canceled or the socket fails.
-pub fn serve(socket: net.Socket, fleet_key: keys.Key, data: Path, damaged: Damaged) {
+pub fn serve(socket: net.Socket, fleet_key: keys.Key, data: Path) {
   claim never uses answers.answer except [reply_to]
   claim never uses Udp except [next_datagram, respond]
 
@@ -23,7 +22,7 @@ pub fn serve(socket: net.Socket, fleet_key: keys.Key, data: Path, damaged: Damag
     tasks.workers<Datagram>(
       limits: tasks.request_limits,
       () => next_datagram(socket),
-      datagram => respond(socket, datagram, fleet_key, pass_key, data, damaged),
+      datagram => respond(socket, datagram, fleet_key, pass_key, data),
     )
   }
 }
@@ -45,7 +44,6 @@ fn respond(
   fleet_key: keys.Key,
   pass_key: [u8],
   data: Path,
-  damaged: Damaged,
 ) {
   // All that's sent is this datagram's reply, and only to its sender.
   claim never uses Udp except [Udp.reply]
@@ -54,27 +52,21 @@ fn respond(
       and any reply_to(asked) returned some(reply) { asked == datagram and reply == bytes }
   }
 
-  reply = reply_to(datagram, fleet_key, pass_key, data, damaged) else return
+  reply = reply_to(datagram, fleet_key, pass_key, data) else return
 
   // If this is lost, the device asks again.
   _ = Udp.reply(socket, datagram.sender, reply)
 }
 
-fn reply_to(
-  datagram: Datagram,
-  fleet_key: keys.Key,
-  pass_key: [u8],
-  data: Path,
-  damaged: Damaged,
-) -> List<u8>? {
+fn reply_to(datagram: Datagram, fleet_key: keys.Key, pass_key: [u8], data: Path) -> List<u8>? {
   // A request is only acted on if the device that it names signed it, and knew its address's pass.
-  claim before answers.answer(request, _, _) {
+  claim before answers.answer(request, _) {
     is_from_device(datagram, request) and pass_for(datagram.sender) returned request.pass
   }
 
   // The harm: a copy speaks for the device. So whatever could change anything is judged before it
   // gets even a retry, and is only acted on if it's fresh.
-  claim before answers.answer(request, _, _) {
+  claim before answers.answer(request, _) {
     request.question is :block(_, _) or judge(datagram.bytes) returned :fresh
   }
 
@@ -115,7 +107,7 @@ fn reply_to(
 
   reply: Reply = if verdict is :fresh
       and request.pass == pass_for(datagram.sender, stamp, pass_key) {
-    answers.answer(request, data, damaged)
+    answers.answer(request, data)
   } else {
     :retry(pass_for(datagram.sender, Replays.latest_stamp(), pass_key))
   }
