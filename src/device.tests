@@ -167,3 +167,34 @@ test "an image isn't lost to a power failure because an earlier run's sync faile
     expect update().exit_code == 0 and installed() == firmware()
   })
 }
+
+fn write_in_folder(name: Str, contents: [u8]) {
+  host("lamp").write_file("updates/{name}", contents)
+}
+
+fn folder() -> Map<Text, List<u8>> {
+  var found = Map<Text, List<u8>>()
+  for path, contents in host("lamp").edit_disk(disk => copy disk.files) {
+    if path.strip_prefix("updates/") is some(name) { found[name] = contents }
+  }
+
+  found
+}
+
+fn other_digest() -> Text { codec.hex(sha256.sha256("another image")) }
+
+test "an update removes its downloads of other images, and leaves the owner's files" {
+  with_server(() => {
+    start_rollout("", admitted: 0)
+    var expected = Map.of_pairs([(Text("2.0.0.bin"), firmware())])
+    for name in ["video.mp4.part", "abc.part", "notes.txt"] {
+      write_in_folder(name, "the owner's")
+      expected[name] = copy "the owner's".bytes
+    }
+
+    write_in_folder("{other_digest()}.part", "another")
+    write_in_folder("whole.part", "another image")
+    expect update() == CommandResult { stdout: "install 2.0.0\n" }
+    expect folder().keys().sorted() == expected.keys().sorted() and folder() == expected
+  })
+}
