@@ -198,3 +198,70 @@ test "an update removes its downloads of other images, and leaves the owner's fi
     expect folder().keys().sorted() == expected.keys().sorted() and folder() == expected
   })
 }
+
+// Parts of names that are the client's own, or nearly so.
+type Stem =
+  | digest
+  | capitals
+  | digit_short
+  | byte_short
+  | byte_long
+  | not_hex
+  | whole
+  | version
+  | empty
+
+table Prefix | spelling: Str {
+  bare       | ""
+  dot        | "."
+  word       | "my-"
+}
+
+table Ending | spelling: Str {
+  part       | ".part"
+  twice      | ".part.part"
+  backup     | ".part~"
+  capitals   | ".PART"
+  bin        | ".bin"
+}
+
+fn Stem.spelling(self) -> Text {
+  match self {
+    :digest => other_digest()
+    :capitals => other_digest().upper_ascii()
+    :digit_short => other_digest()[1..]
+    :byte_short => other_digest()[2..]
+    :byte_long => "{other_digest()}00"
+    :not_hex => "g{other_digest()[1..]}"
+    :whole => "whole"
+    :version => "1.0.0"
+    :empty => ""
+  }
+}
+
+test "however an update ends, every file that hasn't one of the client's names is as it was" {
+  with_server(() => {
+    start_rollout("", admitted: 1)
+    var names = List<Text>()
+    for prefix in Prefix.all {
+      for stem in Stem.all {
+        for ending in Ending.all {
+          names.push(prefix.spelling + stem.spelling() + ending.spelling)
+        }
+      }
+    }
+
+    for name in names { write_in_folder(name, name) }
+    exit_code = each(0, 1, 3)
+    if exit_code == 1 {
+      host("lamp").write_file(partial(), List.filled(1_024, u8(0)))
+    }
+
+    if exit_code == 3 { scene.pause() }
+    expect update().exit_code == exit_code
+
+    left = folder()
+    expect names.filter(name => left.get(name) != some(copy name.bytes))
+      == ["{other_digest()}.part", "whole.part"]
+  })
+}
