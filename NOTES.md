@@ -26,6 +26,7 @@
 13. Changing the soak never loses time that a wave has served, or takes back a widening.
 14. SOAK changes no other option, no image, no device's count and no other release.
 15. A PUBLISH that gives a digest publishes exactly those bytes, or changes nothing.
+16. The client never removes a file whose name isn't one of its own.
 
 ## Other rules
 The owner has settled these:

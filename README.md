@@ -36,6 +36,11 @@ Keep FLEET_KEY safe, since every device's key comes from it. A data folder belon
 
 OPERATORS is a list of `name:token`, with commas between. The client needs a folder of its own with room for the image twice, and an update fails if another is using that folder. It exits with 0 when it's done, 3 if the server said no, 2 for a bad setting, and 1 for a failure. Install VERSION.bin only straight after an update that exits with 0, and then remove it. The client never does, even once that release is halted.
 
+The client only removes files with the names that it gives its own downloads, so give no other file one of these:
+- `DIGEST.part`, where DIGEST is an image's SHA-256 in 64 lowercase hex digits, has the blocks so far. It goes once another image is offered.
+- `whole.part` is a copy of a finished download, and becomes VERSION.bin with permission.
+- `.whole.part.HEX.saving~` is that copy while it's being made. The next copy removes one that a crash left.
+
 ## How a release rolls out
 Each model has its own rollout, with its own waves and counts. The first devices to call take the open wave's places. Each downloads, asks for permission, installs and reports.
 

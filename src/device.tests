@@ -24,9 +24,10 @@ test "a device updates and reports" {
   with_server(() => {
     expect update() == CommandResult { exit_code: 3, stdout: "nothing_newer\n" }
     start_rollout("first=1", admitted: 0)
-    host("lamp").write_file("updates/older.part", "left by another release")
+    older = "updates/{other_digest()}.part"
+    host("lamp").write_file(older, "left by another release")
     expect update() == CommandResult { stdout: "install 2.0.0\n" }
-    expect installed() == firmware() and host("lamp").read_file("updates/older.part") is none
+    expect installed() == firmware() and host("lamp").read_file(older) is none
     expect run("report 2.0.0 succeeded") == CommandResult { stdout: "recorded\n" }
     expect counts("lamp") == "open wave=2 places=5 succeeded=1"
   })

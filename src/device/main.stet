@@ -6,6 +6,7 @@ import settings
 import /share/image_file { has_digest }
 import /share/names { Image, Model, Serial, Version }
 import /share/wire { block_size, DeviceKey, Outcome, Refusal, Reply }
+import ./downloads
 import ./link { Link, Unreachable }
 
 // Fetches a firmware update, or reports on one. The device's key is in DEVICE_KEY.
@@ -82,10 +83,10 @@ fn update(edit link: Link, running: Version, folder: Path) -> Version {
   claim never uses files except [
     files.read,
     download,
+    downloads.remove,
     io.copy_file,
     io.lock,
     io.make_folders,
-    io.remove,
     io.rename,
   ]
 
@@ -97,26 +98,26 @@ fn update(edit link: Link, running: Version, folder: Path) -> Version {
   // A second run would replace the image that this one has checked.
   _lock = io.lock("{folder}/", 0s) catch io.Error { reason: :busy, .. } { fail Problem.in_use }
 
-  name = "{codec.hex(image.digest)}.part"
-  for other in io.list_names(folder) {
-    if other.ends_with(".part") and other != name { io.remove("{folder}/{other}") }
+  name = downloads.partial(image)
+  for other in downloads.list(folder) {
+    if other != name { downloads.remove(folder, other) }
   }
 
-  partial: Path = "{folder}/{name}"
+  partial = downloads.path(folder, name)
   download(edit link, version, image, partial)
 
   // If a sync failed in an earlier run, the download can read back right and yet not be on the
   // disk. So it's a new copy that is synced, checked and handed over.
-  whole: Path = "{folder}/whole.part"
+  whole = downloads.path(folder, downloads.whole)
   io.copy_file(partial, whole)
   if not has_digest(whole, image) {
-    io.remove(partial)
+    downloads.remove(folder, name)
     fail Problem.bad_image
   }
 
   permission = link.ask(:install(version))
   if permission is not :permitted { fail_with(permission) }
-  io.remove(partial)
+  downloads.remove(folder, name)
   io.rename(whole, image_path(folder, version))
   version
 }
@@ -125,6 +126,8 @@ fn image_path(folder: Path, version: Version) -> Path { "{folder}/{version.text(
 
 // Carries on from the last whole block that an earlier run wrote.
 fn download(edit link: Link, version: Version, image: Image, path: Path) {
+  claim never uses files except [files.read, io.open_to_write, io.File.write_at]
+
   file = io.open_to_write(path)
   for index in file.size() / block_size..image.size.ceil_div(block_size) {
     reply = link.ask(:block(version, u32(index)))
