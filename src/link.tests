@@ -3,7 +3,7 @@ import codec
 import net
 import tasks
 import server/scenarios { host }
-import ./scene { key_of, start_rollout, with_server }
+import ./scene { command, key_of, with_server }
 
 with scenarios
 
@@ -41,10 +41,10 @@ fn relay(delay_of: fn(Int) -> Duration?) -> Int {
 data Run { exit_code: Int?, requests: Int, time: Duration }
 
 // Publishes an image, and updates a lamp through the relay.
-fn update(blocks: Int, delay_of: fn(Int) -> Duration?) -> Run {
+fn update(blocks: Int, delay_of: fn(Int) -> Duration?, version: Str = "2.0.0") -> Run {
   image = List.filled_by(blocks * 1_024, i => u8(i % 251))
   scenarios.write_file("images/fw.bin", image)
-  start_rollout("", admitted: 0)
+  expect command("PUBLISH lamp {version} fw.bin") == "OK"
   started = Clock.monotonic()
   var exit_code: Int? = none
   requests = tasks.cancel_when_with(
@@ -62,7 +62,7 @@ fn update(blocks: Int, delay_of: fn(Int) -> Duration?) -> Run {
   )
 
   time = Clock.monotonic() - started
-  installed = host("lamp").read_file_bytes("updates/2.0.0.bin")
+  installed = host("lamp").read_file_bytes("updates/{version}.bin")
   expect if exit_code == 0 { installed == image } else { installed is none }
   Run { exit_code, requests, time }
 }
@@ -92,5 +92,92 @@ test "the client gives up after about a minute if every reply is lost" {
   with_server(() => {
     run = update(1, _ => none)
     expect run.exit_code == 1 and 55s <= run.time <= 65s
+  })
+}
+
+type Milliseconds = Int where 0 <= it <= 3_000
+type Blocks = Int where 1 <= it <= 20
+
+fn expect_few_requests(blocks: Int, round_trip: Duration) {
+  with_server(() => {
+    run = update(blocks, _ => round_trip)
+    expect run.exit_code == 0 and run.requests <= blocks + 15
+  })
+}
+
+test "any steady round trip of up to 3 seconds costs at most 15 more requests than blocks" (
+  round_trip: Milliseconds,
+  blocks: Blocks,
+) {
+  expect_few_requests(blocks, Duration.from_ms(round_trip))
+}
+
+test "so does one that's just as long as a wait" {
+  expect_few_requests(20, each(500ms, 1s, 2s) + each(-1ms, 0s, 1ms))
+}
+
+type RequestNumber = Int where 1 <= it <= 12
+type Losses = List<RequestNumber> where it.size <= 10
+
+test "on a fast link, lost replies cost half a second twice, and then a second or more" (
+  losses: Losses,
+) {
+  // The first reply that arrives only gives a pass, so the question's tries carry on after it.
+  costs: [Duration] = [500ms, 500ms, 1s, 1s, 1s, 2s, 2s, 4s, 8s, 8s, 16s]
+  var allowed = 200ms, tries = 0, has_pass = false
+  for number in 1..=12 {
+    is_lost = losses.any(lost => lost == number)
+    if is_lost { allowed += costs[tries] }
+    tries = if is_lost or not has_pass { tries + 1 } else { 0 }
+    has_pass = has_pass or not is_lost
+  }
+
+  with_server(() => {
+    run = update(10, number => if losses.any(lost => lost == number) { none } else { 5ms })
+    expect run.exit_code == 0 and run.time <= allowed
+  })
+}
+
+test "a link that turns slow is learned, and so is one that turns fast again" {
+  with_server(() => {
+    // Seven tries are too short for the slow link, and three more replies come over it.
+    run = update(30, number => if 10 < number <= 20 {
+      3s
+    } else if number == 25 {
+      none
+    } else {
+      0s
+    })
+
+    expect run.exit_code == 0 and run.requests == 33 + 7 + 1 and run.time < 8s + 3s * 3 + 1s
+  })
+}
+
+test "a server that dies during a download is given a minute, however slow the link" {
+  with_server(() => {
+    round_trip = each(0s, 1.1s, 3s, 7s)
+    alive = update(20, _ => round_trip)
+
+    // This time the last reply, which is the permission, never comes.
+    run = update(20, number => if number < alive.requests { round_trip } else { none }, "3.0.0")
+    expect run.exit_code == 1 and 55s <= run.time - (alive.time - round_trip) <= 65s
+  })
+}
+
+test "a permission that answers an earlier try is never accepted" {
+  with_server(() => {
+    round_trip = each(0s, 3s)
+    alive = update(1, _ => round_trip)
+    late = round_trip * 2 + 700ms
+    run = update(
+      1,
+      number => match number - alive.requests {
+        0 => late
+        1..=100 => none
+        else => round_trip
+      },
+      "3.0.0",
+    )
+    expect run.exit_code == 1
   })
 }
