@@ -4,6 +4,9 @@
 - Should SOAK widen a paused release? Its ticket says that a wave which has served the new length
   widens straight away, but rule 11 says that a paused release never widens. The rule is kept: the
   length is saved, STATUS shows `soak_left=0s`, and the wave widens at RESUME.
+- Should a pass last for a whole download? An update is to send at most 15 more requests than it has
+  blocks, but a pass ends every hour, and each new one costs a request. That's kept, so an update
+  that runs for over five hours on the slowest link can go over by one an hour.
 
 ## Rules that must always hold
 1. A wave widens only after enough devices have reported success, and no more devices get the

@@ -36,6 +36,8 @@ Keep FLEET_KEY safe, since every device's key comes from it. A data folder belon
 
 OPERATORS is a list of `name:token`, with commas between. The client needs a folder of its own with room for the image twice, and an update fails if another is using that folder. It exits with 0 when it's done, 3 if the server said no, 2 for a bad setting, and 1 for a failure. Install VERSION.bin only straight after an update that exits with 0, and then remove it. The client never does, even once that release is halted.
 
+The client asks again after half a second, or a quarter more than the round trip that it last measured if that's longer, and gives up after about a minute. With no loss and a steady round trip of up to three seconds, an update sends at most 15 more requests than it has blocks to fetch. One that runs for hours adds one for each hour's new pass.
+
 The client only removes files with the names that it gives its own downloads, so give no other file one of these:
 - `DIGEST.part`, where DIGEST is an image's SHA-256 in 64 lowercase hex digits, has the blocks so far. It goes once another image is offered.
 - `whole.part` is a copy of a finished download, and becomes VERSION.bin with permission.
@@ -151,6 +153,7 @@ The proofs count time in *ticks* of the server's own clock, which is meant to ti
 - That a copy is looked up as the same datagram, and that a restart ends every pass.
 - That a start, or a request for a block, marks and logs just the open or paused releases whose copy it finds damaged.
 - That a published image is the operator's file, that a download resumes, and that two runs of the client keep out of each other's way.
+- How long the client waits, and how many requests it sends.
 - That no key or token reaches the log or the disk, and no token a reply.
 
 The tests also compare the rules with a plain model. test/fleet.py runs the built server with 5,000 devices that lose replies, and the largest image. test/overload.py floods it with datagrams, and fills its memory.
@@ -161,7 +164,7 @@ The tests also compare the rules with a plain model. test/fleet.py runs the buil
 - A flood under dozens of devices' keys can end every pass again and again. A device is then only heard if its round trip takes less time than 65,536 requests do.
 - PUBLISH holds the whole image in memory. If that doesn't fit, it ends the connection with no reply.
 - A backup needs the data folder's images/ as well as the store, or the server has no blocks to send.
-- The client asks for one block at a time, and asks again after half a second. So a link that's slower than that carries each block three times or more.
+- The client asks for one block at a time, so it fetches a kilobyte for each round trip. At 1.1 seconds, the default `download` window is enough for about 3 MB.
 - Nothing is deleted. Each image stays in the data folder, and each device's part in a release takes about 50 bytes of memory, more with long names. In one run, 300,000 devices took a small image in 40 seconds and 20 MB.
 
 ## Where things are

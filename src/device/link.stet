@@ -5,12 +5,22 @@ import tasks
 import /share/names { Model, Serial }
 import /share/wire { DeviceKey, Question, Reply, Request }
 
-// A minute in all. The later waits are longer, for a slow link or a server that's overloaded.
-const waits: [Duration] = [500ms, 500ms, 1s, 1s, 1s, 2s, 2s, 4s, 8s, 8s, 16s, 16s]
+// How long a question's tries may wait in all.
+const patience = 1m
+
+// The later waits are longer, for a link that isn't known to be slow or a server that's overloaded.
+const usual_waits: [Duration] = [500ms, 500ms, 1s, 1s, 1s, 2s, 2s, 4s, 8s, 8s, 16s, 16s]
 
 pub data Unreachable {}
 
-pub type Link { socket: net.Socket, model: Model, serial: Serial, key: DeviceKey, pass: u64 = 0 }
+pub type Link {
+  socket: net.Socket,
+  model: Model,
+  serial: Serial,
+  key: DeviceKey,
+  pass: u64 = 0,
+  round_trip: Duration = 0s,  // The latest that was measured.
+}
 
 pub fn Link.new(server: settings.Peer, model: Model, serial: Serial, key: DeviceKey) -> Link {
   :ok(socket) = Udp.connect(server.host, server.port) else fail Unreachable {}
@@ -20,11 +30,22 @@ pub fn Link.new(server: settings.Peer, model: Model, serial: Serial, key: Device
 pub fn Link.ask(edit self, question: Question) -> Reply {
   claim if succeeds { last Link.ask_once(_, question, _) returned some(result) }
 
-  for wait in waits {
-    match @ask_once(question, wait) {
+  var time_left = patience
+  for usual in usual_waits {
+    if time_left == 0s { break }
+
+    // A reply only counts during its own try, so a wait that's under the round trip is wasted.
+    wait = min(max(usual, @round_trip + @round_trip / 4), time_left)
+    time_left -= wait
+    asked_at = Clock.monotonic()
+    heard = @ask_once(question, wait)
+
+    // Only these never wait for the server to save. Time beyond the wait was this device's own.
+    if heard is some(:retry(_) | :block(_)) { @round_trip = min(Clock.monotonic() - asked_at, wait) }
+    match heard {
       none => {}
       some(:retry(pass)) => @pass = pass
-      some(:refused(:busy)) => _ = tasks.sleep(wait)
+      some(:refused(:busy)) => _ = tasks.sleep(usual)
       some(reply) => return reply
     }
   }
