@@ -266,3 +266,58 @@ test "however an update ends, every file that hasn't one of the client's names i
       == ["{other_digest()}.part", "whole.part"]
   })
 }
+
+fn large_image() -> List<u8> { List.filled_by(2 << 20, i => u8(i % 251)) }
+
+// Updates on a disk where writing even one byte to a file fails.
+fn update_without_writing() -> CommandResult {
+  usual = host("lamp").edit_disk(disk => replace(edit disk.max_file_size, 0))
+  result = update()
+  host("lamp").edit_disk(disk => { disk.max_file_size = usual })
+  result
+}
+
+const refused = CommandResult { exit_code: 3, stdout: "wave_full\n" }
+
+// The lamp has a place, but the release is paused.
+fn start_paused(image: [u8]) {
+  scenarios.write_file("images/fw.bin", image)
+  start_rollout("", admitted: 1)
+  scene.pause()
+}
+
+test "a finished download isn't written again while permission is refused" {
+  with_server(() => {
+    image = large_image()
+    start_paused(image)
+    expect update() == refused
+    for _ in 0..3 {
+      expect update_without_writing() == refused and installed() is none
+    }
+
+    scene.resume()
+    expect update_without_writing() == CommandResult { stdout: "install 2.0.0\n" }
+    expect folder().keys() == ["2.0.0.bin"] and installed() == image
+  })
+}
+
+test "a finished download that's changed during a pause is fetched again, and not installed" {
+  with_server(() => {
+    image = large_image()
+    start_paused(image)
+    expect update() == refused
+    for name, contents in folder() {
+      var changed = copy contents
+      changed[1_000_000] ^= 1
+      write_in_folder(name, changed)
+    }
+
+    scene.resume()
+    for _ in 0..3 {
+      expect installed() is none and counts("lamp") == "open wave=1 places=20 downloading=1"
+      if update() == CommandResult { stdout: "install 2.0.0\n" } { break }
+    }
+
+    expect installed() == image
+  })
+}
