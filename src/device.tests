@@ -1,5 +1,6 @@
 // The real device client, on a machine of its own, with the real server.
 import codec
+import io
 import sha256
 import tasks
 import server/scenarios { CommandResult, heal_network, host, partition, wait }
@@ -319,5 +320,85 @@ test "a finished download that's changed during a pause is fetched again, and no
     }
 
     expect installed() == image
+  })
+}
+
+// What happens to each of the client's files between two updates.
+type Mishap = nothing | flipped(at: u16) | cut_to(u16) | grown | removed
+type Mishaps = List<Mishap> where it.size <= 5
+
+fn suffer(mishap: Mishap) {
+  for name, contents in folder() {
+    var bytes = copy contents
+    match mishap {
+      :nothing => continue
+      :flipped(at) => if not bytes.is_empty() { bytes[at % bytes.size] ^= 1 }
+      :cut_to(size) => bytes.truncate(size % 2_500)
+      :grown => bytes.push(0)
+      :removed => {
+        _ = host("lamp")
+          .run_function(() => io.remove("updates/{name}") catch _ { panic("it's there") })
+        continue
+      }
+    }
+
+    write_in_folder(name, bytes)
+  }
+}
+
+test "the client only asks to install while it holds the image, and never writes a sound one again" (
+  mishaps: Mishaps,
+  last: Mishap,
+) {
+  with_server(() => {
+    start_paused(firmware())
+    expect update() == refused
+    for mishap in mishaps {
+      suffer(mishap)
+      if mishap is not :nothing { expect update() == refused or update() == refused }
+      expect folder().values().has(firmware()) and installed() is none
+      expect update_without_writing() == refused
+    }
+
+    suffer(last)
+    scene.resume()
+    if update().exit_code != 0 {
+      expect installed() is none and counts("lamp") == "open wave=1 places=20 downloading=1"
+      expect update().exit_code == 0
+    }
+
+    expect folder().keys() == ["2.0.0.bin"] and installed() == firmware()
+  })
+}
+
+test "room for the image twice is enough, whatever an earlier update left" {
+  with_server(() => {
+    start_paused(firmware())
+    wrong = firmware().reversed()
+    if each(true, false) { write_in_folder("whole.part", each(firmware(), wrong)) }
+    match each(0..3) {
+      0 => host("lamp").write_file(partial(), firmware()[..each(1_024, 2_500)])
+      1 => write_in_folder("{other_digest()}.part", wrong)
+      else => {}
+    }
+
+    room = 2 * firmware().size - folder().values().sum(contents => contents.size)
+    host("lamp").edit_disk(disk => { disk.free_bytes = room })
+    expect update() == refused and update_without_writing() == refused
+    scene.resume()
+    expect update().exit_code == 0
+      and folder().keys() == ["2.0.0.bin"]
+      and installed() == firmware()
+  })
+}
+
+test "whatever fails before a refusal, the image that's kept outlasts a power failure" {
+  with_server(() => {
+    start_paused(firmware())
+    _ = simulate(update)
+    scene.resume()
+    expect update().exit_code == 0 or update().exit_code == 0
+    host("lamp").power_loss()
+    expect installed() == firmware()
   })
 }
