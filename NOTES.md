@@ -30,6 +30,7 @@
 14. SOAK changes no other option, no image, no device's count and no other release.
 15. A PUBLISH that gives a digest publishes exactly those bytes, or changes nothing.
 16. The client never removes a file whose name isn't one of its own.
+17. The client asks to install only while it holds exactly the published image.
 
 ## Other rules
 The owner has settled these:
@@ -81,5 +82,7 @@ These follow from how the server works:
 - A release that's published just as its copy is lost is marked at once, and PUBLISH still says OK.
 - Publishing a damaged image's bytes again mends its copy, but another release that shares the copy
   stays marked until the next start.
+- The client downloads its kept image again if it can't read it. If the trouble may pass, such as too
+  many open files, the update fails and the image stays.
 - A copy of a datagram gets no reply while the server remembers it, and `retry` after that. A copy of
   a request for a block gets the block.

@@ -39,8 +39,8 @@ OPERATORS is a list of `name:token`, with commas between. The client needs a fol
 The client asks again after half a second, or a quarter more than the round trip that it last measured if that's longer, and gives up after about a minute. With no loss and a steady round trip of up to three seconds, an update sends at most 15 more requests than it has blocks to fetch. One that runs for hours adds one for each hour's new pass.
 
 The client only removes files with the names that it gives its own downloads, so give no other file one of these:
-- `DIGEST.part`, where DIGEST is an image's SHA-256 in 64 lowercase hex digits, has the blocks so far. It goes once another image is offered.
-- `whole.part` is a copy of a finished download, and becomes VERSION.bin with permission.
+- `DIGEST.part`, where DIGEST is an image's SHA-256 in 64 lowercase hex digits, has the blocks so far. It goes once the download is finished and checked, or another image is offered.
+- `whole.part` is a copy of a finished download, and becomes VERSION.bin with permission. If that's refused, it stays. Later updates check it again, and write none of the image while it's sound. It goes if it isn't the image that's offered.
 - `.whole.part.HEX.saving~` is that copy while it's being made. The next copy removes one that a crash left.
 
 ## How a release rolls out
@@ -138,6 +138,8 @@ The proofs count time in *ticks* of the server's own clock, which is meant to ti
 - After SOAK the release has that length. It changes no other option, image, count, device or release, and nothing at all if the length is the same. A new length widens the wave exactly when it's open and soaking, and has served more than that length or the length is 0.
 - Of the console's commands only KEY can use a key, and only for the device that it names. The code that decides a device's answer can't use one at all.
 - The client hands over an image only if its SHA-256 is the offer's and the server's last reply was permission for that version. It only trusts a reply that's signed for the request that it has just made, with a new random nonce.
+- An update only asks to install once it has checked that `whole.part` has the offer's SHA-256. It only downloads if it couldn't find that of the copy it had, and doesn't write or remove a copy that has passed.
+- An update removes no file but `whole.part` and those named `DIGEST.part`, apart from what the library does with its hidden copy. Which names count as those, and that older downloads do go, is only tested.
 
 ### Where the proofs stop
 - They take the libraries' word for the store, the disk, the token check and random numbers. Those about a file's bytes assume that no other program changes it meanwhile.

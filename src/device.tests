@@ -402,3 +402,20 @@ test "whatever fails before a refusal, the image that's kept outlasts a power fa
     expect installed() == firmware()
   })
 }
+
+test "a kept image that can't be read is fetched again, unless the trouble may pass" {
+  with_server(() => {
+    start_paused(firmware())
+    expect update() == refused
+    scene.resume()
+    if each(true, false) {
+      Disk.read_at_yielding.answer_next(:failed(:other))
+      expect update().exit_code == 0
+    } else {
+      Disk.read_at_yielding.answer_next(:failed(:busy))
+      expect update().exit_code == 1 and update_without_writing().exit_code == 0
+    }
+
+    expect installed() == firmware()
+  })
+}

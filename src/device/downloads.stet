@@ -17,8 +17,6 @@ fn is_name(name: Str) -> Bool {
   stem == "whole" or (stem.size == 64 and stem.bytes.all(c => c is '0'..='9' | 'a'..='f'))
 }
 
-pub fn list(folder: Path) -> List<Name> { io.list_names(folder).filter_map(name => Name.of(name)) }
-
 pub fn path(folder: Path, name: Name) -> Path { "{folder}/{name}" }
 
 pub fn remove(folder: Path, name: Name) {
@@ -26,4 +24,12 @@ pub fn remove(folder: Path, name: Name) {
   claim never uses files except [io.remove]
 
   io.remove(path(folder, name))
+}
+
+pub fn remove_all_but(folder: Path, kept: Name) {
+  claim before remove(_, name) { name != kept }
+
+  for found in io.list_names(folder) {
+    if Name.of(found) is some(name) and name != kept { remove(folder, name) }
+  }
 }

@@ -41,7 +41,10 @@ pub fn Link.ask(edit self, question: Question) -> Reply {
     heard = @ask_once(question, wait)
 
     // Only these never wait for the server to save. Time beyond the wait was this device's own.
-    if heard is some(:retry(_) | :block(_)) { @round_trip = min(Clock.monotonic() - asked_at, wait) }
+    if heard is some(:retry(_) | :block(_)) {
+      @round_trip = min(Clock.monotonic() - asked_at, wait)
+    }
+
     match heard {
       none => {}
       some(:retry(pass)) => @pass = pass

@@ -78,8 +78,23 @@ fn update(edit link: Link, running: Version, folder: Path) -> Version {
     any io.rename(_, to, _) returned _ { to == image_path(folder, result) }
   }
 
-  // Nothing is written between the check and the handing over.
+  // The harm: a device is waited for, and may count as silent, with nothing to install.
+  claim before Link.ask(_, asked) {
+    if asked is :install(version) {
+      any Link.ask(_, _) returned :offer(offered, image) {
+        offered == version
+          and last has_digest(downloads.path(folder, downloads.whole), image) returned true
+      }
+    }
+  }
+
+  // A copy that's sound is left alone until it's handed over, and a kept one is always tried first.
   claim after has_digest returned true { download never called and io.copy_file never called }
+  claim before downloads.remove(_, name) { name != downloads.whole or not has_digest returned true }
+  claim before download() {
+    is_sound(downloads.path(folder, downloads.whole)) returned false
+  }
+
   claim never uses files except [
     files.read,
     download,
@@ -98,28 +113,36 @@ fn update(edit link: Link, running: Version, folder: Path) -> Version {
   // A second run would replace the image that this one has checked.
   _lock = io.lock("{folder}/", 0s) catch io.Error { reason: :busy, .. } { fail Problem.in_use }
 
-  name = downloads.partial(image)
-  for other in downloads.list(folder) {
-    if other != name { downloads.remove(folder, other) }
-  }
-
-  partial = downloads.path(folder, name)
-  download(edit link, version, image, partial)
-
-  // If a sync failed in an earlier run, the download can read back right and yet not be on the
-  // disk. So it's a new copy that is synced, checked and handed over.
+  // An update that was refused permission leaves its copy, since writing it again wears out flash.
   whole = downloads.path(folder, downloads.whole)
-  io.copy_file(partial, whole)
-  if not has_digest(whole, image) {
-    downloads.remove(folder, name)
-    fail Problem.bad_image
+  if not is_sound(whole, image) {
+    name = downloads.partial(image)
+    downloads.remove_all_but(folder, name)
+    partial = downloads.path(folder, name)
+    download(edit link, version, image, partial)
+
+    // If a sync failed in an earlier run, the download can read back right and yet not be on the
+    // disk. So it's a new copy that is synced, checked and handed over.
+    io.copy_file(partial, whole)
+    if not has_digest(whole, image) {
+      downloads.remove(folder, name)
+      fail Problem.bad_image
+    }
   }
 
+  downloads.remove_all_but(folder, downloads.whole)
   permission = link.ask(:install(version))
   if permission is not :permitted { fail_with(permission) }
-  downloads.remove(folder, name)
   io.rename(whole, image_path(folder, version))
   version
+}
+
+// A copy that's missing or can't be read is made again, unless the trouble may pass.
+fn is_sound(path: Path, image: Image) -> Bool {
+  has_digest(path, image) catch io.Error(e) {
+    if e.reason.is_transient() { fail e }
+    false
+  }
 }
 
 fn image_path(folder: Path, version: Version) -> Path { "{folder}/{version.text()}.bin" }
