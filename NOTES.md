@@ -1,9 +1,6 @@
 # Notes
 
 ## Open questions
-- Should SOAK widen a paused release? Its ticket says that a wave which has served the new length
-  widens straight away, but rule 11 says that a paused release never widens. The rule is kept: the
-  length is saved, STATUS shows `soak_left=0s`, and the wave widens at RESUME.
 - Should a pass last for a whole download? An update is to send at most 15 more requests than it has
   blocks, but a pass ends every hour, and each new one costs a request. That's kept, so an update
   that runs for over five hours on the slowest link can go over by one an hour.
@@ -39,6 +36,7 @@ The owner has settled these:
   never helps it to widen.
 - Waves aren't judged alone, since the tolerance is of the whole release.
 - A halt is final, with no fallback to an older release. HALT of an older release is refused.
+- SOAK never widens a paused release, which widens at RESUME.
 - A failure replaces a success, and never the reverse.
 - Devices and operators need keys.
 - Whatever installs an image removes it from the device.
