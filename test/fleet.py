@@ -3,7 +3,7 @@
 
 The test runner sets BIN. Set DEVICES to try a larger fleet.
 """
-import filecmp, os, subprocess, time
+import filecmp, hashlib, os, struct, subprocess, time
 from harness import *
 
 DEVICES = int(os.environ.get("DEVICES", 5000))
@@ -62,10 +62,16 @@ def wait_until(is_done):
 
 
 def check_largest_image():
+    digest = hashlib.sha256()
     with open("images/large.bin", "wb") as file:
         for _ in range(256):
-            file.write(os.urandom(1 << 20))
-    assert command("PUBLISH hub 2.0.0 large.bin") == ["OK"]
+            piece = os.urandom(1 << 20)
+            digest.update(piece)
+            file.write(piece)
+    assert command(f"PUBLISH hub 2.0.0 large.bin sha256={'0' * 64}")[0].startswith("ERR digest ")
+    assert command(f"PUBLISH hub 2.0.0 large.bin sha256={digest.hexdigest()}") == ["OK"]
+    run_fleet(("hub", serial, asking(CHECK, V1, OFFER)) for serial in "12")
+    assert command("PAUSE hub 2.0.0") == ["OK"]
 
     def update():
         return subprocess.Popen(
@@ -77,9 +83,23 @@ def check_largest_image():
     time.sleep(1)
     interrupted.kill()
     interrupted.wait()
-    assert update().communicate()[0] == b"install 2.0.0\n"
+    assert update().communicate()[0] == b"wave_full\n"
     print(f"256 MiB downloaded in {time.monotonic() - started:.1f} s")
+
+    # The file that's handed over is the very one that was kept.
+    kept = os.stat("updates/whole.part")
+    assert update().communicate()[0] == b"wave_full\n"
+    assert command("RESUME hub 2.0.0") == ["OK"]
+    assert update().communicate()[0] == b"install 2.0.0\n"
+    handed_over = os.stat("updates/2.0.0.bin")
+    assert (handed_over.st_ino, handed_over.st_mtime_ns) == (kept.st_ino, kept.st_mtime_ns)
+    assert os.listdir("updates") == ["2.0.0.bin"]
     assert filecmp.cmp("images/large.bin", "updates/2.0.0.bin", shallow=False)
+
+    os.truncate(f"data/images/{digest.hexdigest()}", (256 << 20) - 1)
+    run_fleet([("hub", "2", asking(BLOCK, V2 + struct.pack(">I", (256 << 10) - 1), BUSY))])
+    run_fleet([("hub", "3", asking(CHECK, V1, BUSY))])
+    assert command("STATUS hub")[-1].endswith(" image=damaged")
 
     with open("images/large.bin", "ab") as file:
         file.write(b"x")
