@@ -14,12 +14,12 @@ V1, V2 = struct.pack(">3H", 1, 0, 0), struct.pack(">3H", 2, 0, 0)
 IMAGE = os.urandom(1500)
 
 
-def start_server(**settings):
+def start_server(log=None, **settings):
     server = subprocess.Popen(
         [os.environ["PROGRAM"], "--listen", f"127.0.0.1:{PORT}", "--console", str(PORT),
          "--images", "images", "--data", "data"],
         env={**os.environ, "FLEET_KEY": FLEET_KEY, "OPERATORS": f"ann:{TOKEN}", **settings},
-        stdout=subprocess.PIPE)
+        stdout=subprocess.PIPE, stderr=log)
     assert server.stdout.readline().startswith(b"ready")
     return server
 

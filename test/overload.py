@@ -81,9 +81,16 @@ def check_halts_when_memory_is_full():
 
 
 write_small_image()
-server = start_server(STET_MEMORY="24M")
+with open("server.log", "w") as log:
+    server = start_server(log, STET_MEMORY="24M")
 try:
     check_floods()
     check_halts_when_memory_is_full()
 finally:
     server.kill()
+    with open("server.log") as log:
+        lines = log.read().splitlines()
+    print(*dict.fromkeys(line for line in lines if not line.startswith(" ")), sep="\n")
+
+# A request that runs out of memory gets no reply, and may leave the store unable to save again.
+assert not any(line.startswith("task stopped") for line in lines), "a request ran out of memory"
