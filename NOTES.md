@@ -82,5 +82,7 @@ These follow from how the server works:
   stays marked until the next start.
 - The client downloads its kept image again if it can't read it. If the trouble may pass, such as too
   many open files, the update fails and the image stays.
+- The server works on one datagram at a time for each 2 MiB of its memory limit. The rest wait, so
+  under a small limit a slow disk can hold up blocks too.
 - A copy of a datagram gets no reply while the server remembers it, and `retry` after that. A copy of
   a request for a block gets the block.

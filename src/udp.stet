@@ -1,6 +1,7 @@
 // Receives devices' datagrams, and answers those that are signed and come from where they say.
 import keys
 import net
+import runtime
 import sha256
 import tasks
 import /share/wire { DeviceKey, Reply, Request }
@@ -10,7 +11,7 @@ import ./replays { DatagramId, Memory, Replays, Verdict }
 
 data Datagram { sender: net.Peer, bytes: List<u8> }
 
-// Gives each datagram a task of its own, so one that waits for the disk holds up no other. Returns
+// Gives each datagram a task of its own, so that others go on while one waits for the disk. Returns
 // when it's canceled or the socket fails.
 pub fn serve(socket: net.Socket, fleet_key: keys.Key, data: Path) {
   claim never uses answers.answer except [reply_to]
@@ -20,11 +21,20 @@ pub fn serve(socket: net.Socket, fleet_key: keys.Key, data: Path) {
   pass_key = Random.bytes(32)
   with Replays = Memory() {
     tasks.workers<Datagram>(
+      max_tasks: max_requests(),
       limits: tasks.request_limits,
       () => next_datagram(socket),
       datagram => respond(socket, datagram, fleet_key, pass_key, data),
     )
   }
+}
+
+// A request that waits for the disk holds about 90 KB. Once the store is full, only about a tenth
+// of the memory limit is left, and if they used that up the store could never finish a save. So
+// further datagrams wait in the socket.
+fn max_requests() -> Int {
+  limit = runtime.read(:memory_limit) else return tasks.as_many_as_fit
+  limit.ceil_div(2 << 20)
 }
 
 fn next_datagram(socket: net.Socket) -> tasks.Next<Datagram> {
