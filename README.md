@@ -138,8 +138,8 @@ The proofs count time in *ticks* of the server's own clock, which is meant to ti
 - After SOAK the release has that length. It changes no other option, image, count, device or release, and nothing at all if the length is the same. A new length widens the wave exactly when it's open and soaking, and has served more than that length or the length is 0.
 - Of the console's commands only KEY can use a key, and only for the device that it names. The code that decides a device's answer can't use one at all.
 - The client hands over an image only if its SHA-256 is the offer's and the server's last reply was permission for that version. It only trusts a reply that's signed for the request that it has just made, with a new random nonce.
-- An update only asks to install once it has checked that `whole.part` has the offer's SHA-256. It only downloads if it couldn't find that of the copy it had, and doesn't write or remove a copy that has passed.
-- An update removes no file but `whole.part` and those named `DIGEST.part`, apart from what the library does with its hidden copy. Which names count as those, and that older downloads do go, is only tested.
+- An update only asks to install once it has checked that `whole.part` has the offer's SHA-256. It checks the copy that it kept before it downloads anything, and doesn't write or remove a copy that has passed.
+- An update only removes a file whose name it has recognized as a download's, apart from what the library does with its hidden copy. That it recognizes just `whole.part` and `DIGEST.part`, and that older downloads do go, is only tested.
 
 ### Where the proofs stop
 - They take the libraries' word for the store, the disk, the token check and random numbers. Those about a file's bytes assume that no other program changes it meanwhile.

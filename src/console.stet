@@ -120,6 +120,10 @@ fn run(
       and every digest in given.digests { digest[..] == image.digest[..] }
   }
 
+  claim before images.keep(_, _, digests) {
+    command is :publish(_, _, _, given) and digests == given.digests
+  }
+
   // No other command's reply, or refusal, can depend on a key.
   claim before fleet.device_key(_, model, serial) { command == :key(model, serial) }
   claim never uses keys except [fleet.device_key]

@@ -125,11 +125,9 @@ fn read_block(data: Path, image: Image, index: u32) -> List<u8> {
 
   if not has_block(image, index) { fail Refusal.no_such_block }
   start = Int(index) * block_size
-  block = io.open(path_of(data, image))
-      .read_exact(start, min(block_size, image.size - start)) catch io.Error {
-        reason: :missing | :not_folder | :is_folder,
-        ..,
-      } {
+  size = min(block_size, image.size - start)
+  block = io.open(path_of(data, image)).read_exact(start, size) catch io.Error(e) {
+    if e.reason is not :missing | :not_folder | :is_folder { fail e }
     none
   }
 
