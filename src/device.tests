@@ -355,18 +355,14 @@ test "the client only asks to install while it holds the image, and never writes
     expect update() == refused
     for mishap in mishaps {
       suffer(mishap)
-      if mishap is not :nothing { expect update() == refused or update() == refused }
+      if mishap is not :nothing { expect update() == refused }
       expect folder().values().has(firmware()) and installed() is none
       expect update_without_writing() == refused
     }
 
     suffer(last)
     scene.resume()
-    if update().exit_code != 0 {
-      expect installed() is none and counts("lamp") == "open wave=1 places=20 downloading=1"
-      expect update().exit_code == 0
-    }
-
+    expect update().exit_code == 0
     expect folder().keys() == ["2.0.0.bin"] and installed() == firmware()
   })
 }
