@@ -36,7 +36,7 @@ Keep FLEET_KEY safe, since every device's key comes from it. A data folder belon
 
 OPERATORS is a list of `name:token`, with commas between. The client needs a folder of its own with room for the image twice, and an update fails if another is using that folder. It exits with 0 when it's done, 3 if the server said no, 2 for a bad setting, and 1 for a failure. Install VERSION.bin only straight after an update that exits with 0, and then remove it. The client never does, even once that release is halted.
 
-The client asks again after half a second, or a quarter more than the round trip that it last measured if that's longer, and gives up after about a minute. With no loss and a steady round trip of up to three seconds, an update sends at most 15 more requests than it has blocks to fetch. One that runs for hours adds one for each hour's new pass.
+The client asks again after half a second, or a quarter more than the round trip that it last measured if that's longer, and gives up after about a minute. With no loss and a steady round trip of up to three seconds, an update sends at most 15 more requests than it has blocks to fetch. A pass ends every hour, and the request for a new one doesn't count toward the 15.
 
 The client only removes files with the names that it gives its own downloads, so give no other file one of these:
 - `DIGEST.part`, where DIGEST is an image's SHA-256 in 64 lowercase hex digits, has the blocks so far. It goes once the download is finished and checked, or another image is offered.
