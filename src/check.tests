@@ -1,16 +1,13 @@
 // Devices that call to ask for a release.
-import sha256
 import tasks
 import server/scenarios { udp_connect_to, wait, write_bytes }
-import /share/names { Image }
+import /share/names
 import /share/wire { Reply, Request }
 import ./scene { command, counts, firmware, key_of, lamp, v1, v2, with_server }
 
 with scenarios
 
-fn offer() -> Reply {
-  :offer(v2, Image { size: 2_500, digest: sha256.sha256(firmware()) })
-}
+fn offer() -> Reply { scene.offer_of(v2, firmware()) }
 
 test "a device is only offered a newer release for its own model" {
   with_server(() => {

@@ -1,23 +1,17 @@
 // The real device client, on a machine of its own, with the real server.
-import codec
 import io
-import sha256
 import tasks
 import server/scenarios { CommandResult, heal_network, host, partition, wait }
-import ./scene { command, counts, firmware, key_of, start_rollout, with_server }
+import ./scene {
+  command, copy_path, counts, firmware, hex_digest, key_of, run_client, sample_image, start_rollout,
+  with_server,
+}
 
 with scenarios
 
-fn run(arguments: Str, key: [u8] = key_of("lamp", "1")) -> CommandResult {
-  host("lamp").run_command(
-    "DEVICE_KEY={codec.hex(key)} --server server:8091 --model lamp --serial 1 {arguments}",
-    program: "device",
-  )
-}
+fn update() -> CommandResult { run_client("update 1.0.0 updates") }
 
-fn update() -> CommandResult { run("update 1.0.0 updates") }
-
-fn partial() -> Text { "updates/{codec.hex(sha256.sha256(firmware()))}.part" }
+fn partial() -> Text { "updates/{hex_digest(firmware())}.part" }
 
 fn installed() -> List<u8>? { host("lamp").read_file_bytes("updates/2.0.0.bin") }
 
@@ -29,7 +23,7 @@ test "a device updates and reports" {
     host("lamp").write_file(older, "left by another release")
     expect update() == CommandResult { stdout: "install 2.0.0\n" }
     expect installed() == firmware() and host("lamp").read_file(older) is none
-    expect run("report 2.0.0 succeeded") == CommandResult { stdout: "recorded\n" }
+    expect run_client("report 2.0.0 succeeded") == CommandResult { stdout: "recorded\n" }
     expect counts("lamp") == "open wave=2 places=5 succeeded=1"
   })
 }
@@ -37,9 +31,10 @@ test "a device updates and reports" {
 test "a device's failure is reported as one, and a report that isn't counted says so" {
   with_server(() => {
     start_rollout("first=1", admitted: 1)
-    expect run("report 2.0.0 failed") == CommandResult { exit_code: 3, stdout: "not_permitted\n" }
+    expect run_client("report 2.0.0 failed")
+      == CommandResult { exit_code: 3, stdout: "not_permitted\n" }
     expect update().exit_code == 0
-    expect run("report 2.0.0 failed") == CommandResult { stdout: "recorded\n" }
+    expect run_client("report 2.0.0 failed") == CommandResult { stdout: "recorded\n" }
     expect counts("lamp") == "halted wave=1 places=1 failed=1"
   })
 }
@@ -49,10 +44,10 @@ test "a download carries on from its last whole block" {
     start_rollout("", admitted: 0)
 
     // If the first block were fetched again, it would now be wrong.
-    scenarios.write_file("data/images/{codec.hex(sha256.sha256(firmware()))}", concat([
-      List.filled(1_024, u8(0)),
-      firmware()[1_024..],
-    ]))
+    scenarios.write_file(
+      copy_path(firmware()),
+      concat([List.filled(1_024, u8(0)), firmware()[1_024..]]),
+    )
     host("lamp").write_file(partial(), firmware()[..each(1_024, 1_500, 2_500)])
     expect update().exit_code == 0 and installed() == firmware()
   })
@@ -136,7 +131,7 @@ test "whenever a second run starts, the first still hands over its image" {
 test "a device waits out a short outage, and gives up if its key is wrong" {
   with_server(() => {
     start_rollout("", admitted: 0)
-    expect run("update 1.0.0 updates", key: key_of("lamp", "2")).exit_code == 1
+    expect run_client("update 1.0.0 updates", key: key_of("lamp", "2")).exit_code == 1
 
     partition([host("lamp")])
     (result, _) = tasks.all(update, () => {
@@ -156,7 +151,7 @@ test "whatever fails, a device installs the right image and counts once" {
 
     // The first try may only find that a power failure has damaged the download.
     expect update().exit_code == 0 or update().exit_code == 0
-    expect installed() == firmware() and run("report 2.0.0 succeeded").exit_code == 0
+    expect installed() == firmware() and run_client("report 2.0.0 succeeded").exit_code == 0
     expect counts("lamp") == "open wave=1 places=20 succeeded=1"
   })
 }
@@ -183,7 +178,7 @@ fn folder() -> Map<Text, List<u8>> {
   found
 }
 
-fn other_digest() -> Text { codec.hex(sha256.sha256("another image")) }
+fn other_digest() -> Text { hex_digest("another image") }
 
 test "an update removes its downloads of other images, and leaves the owner's files" {
   with_server(() => {
@@ -268,7 +263,7 @@ test "however an update ends, every file that hasn't one of the client's names i
   })
 }
 
-fn large_image() -> List<u8> { List.filled_by(2 << 20, i => u8(i % 251)) }
+fn large_image() -> List<u8> { sample_image(2 << 20) }
 
 // Updates on a disk where writing even one byte to a file fails.
 fn update_without_writing() -> CommandResult {
@@ -327,7 +322,7 @@ test "a finished download that's changed during a pause is fetched again, and no
 type Mishap = nothing | flipped(at: u16) | cut_to(u16) | grown | removed
 type Mishaps = List<Mishap> where it.size <= 5
 
-fn suffer(mishap: Mishap) {
+fn spoil_files(mishap: Mishap) {
   for name, contents in folder() {
     var bytes = copy contents
     match mishap {
@@ -354,13 +349,13 @@ test "the client only asks to install while it holds the image, and never writes
     start_paused(firmware())
     expect update() == refused
     for mishap in mishaps {
-      suffer(mishap)
+      spoil_files(mishap)
       if mishap is not :nothing { expect update() == refused }
       expect folder().values().has(firmware()) and installed() is none
       expect update_without_writing() == refused
     }
 
-    suffer(last)
+    spoil_files(last)
     scene.resume()
     expect update().exit_code == 0
     expect folder().keys() == ["2.0.0.bin"] and installed() == firmware()

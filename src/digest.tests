@@ -1,9 +1,10 @@
 // An operator says which bytes are meant to be published.
 import codec
-import sha256
 import server/scenarios { write_file }
-import /share/names { Image, Version }
-import ./scene { command, counts, lamp, v1, v2, with_server }
+import /share/names { Version }
+import ./scene {
+  command, copy_path, copy_paths, counts, firmware, hex_digest, lamp, offer_of, v1, v2, with_server,
+}
 
 with scenarios
 
@@ -11,18 +12,13 @@ with scenarios
 const digest = "ba7816bf8f01cfea414140de5dae2223b00361a396177a9cb410ff61f20015ad"
 const mismatch = "ERR digest that file's SHA-256 isn't the one given"
 
-fn copies() -> List<Text> {
-  paths = scenarios.main_host().edit_disk(disk => disk.files.keys())
-  paths.filter(path => path.starts_with("data/images/"))
-}
-
 test "a file that's still arriving isn't published until it's whole" {
   with_server(() => {
     expect command("PUBLISH lamp 1.5.0 fw.bin") == "OK"
     line = "PUBLISH lamp 2.0.0 lamp.bin sha256={digest} first=1"
     write_file("images/lamp.bin", "ab")
     expect command(line) == mismatch
-    expect counts("lamp") == "open wave=1 places=20" and copies() == [scene.image_copy()]
+    expect counts("lamp") == "open wave=1 places=20" and copy_paths() == [copy_path(firmware())]
     expect command("HISTORY lamp 2.0.0").starts_with("ERR missing ")
 
     write_file("images/lamp.bin", "abc")
@@ -73,20 +69,15 @@ test "a PUBLISH with digests publishes exactly their bytes, or changes nothing" 
       write_file("images/lamp.bin", attempt.held.contents)
       var meant: List<Build> = [attempt.meant]
       if attempt.also_meant is some(build) { meant.push(build) }
-      options = meant.map(build => "sha256={codec.hex(sha256.sha256(build.contents))}").join(" ")
+      options = meant.map(build => "sha256={hex_digest(build.contents)}").join(" ")
       version = Version { ..v2, patch: u16(number) }
-      before = (command("STATUS"), copies())
+      before = (command("STATUS"), copy_paths())
       reply = command("PUBLISH lamp {version} lamp.bin {options}")
       if meant.all(build => build == attempt.held) {
-        image = Image {
-          size: attempt.held.contents.size,
-          digest: sha256.sha256(attempt.held.contents),
-        }
-
-        expect reply == "OK" and lamp(1).ask(:check(v1)) == :offer(version, image)
+        expect reply == "OK" and lamp(1).ask(:check(v1)) == offer_of(version, attempt.held.contents)
         expect lamp(1).ask(:block(version, 0)) == :block(attempt.held.contents.bytes)
       } else {
-        expect reply == mismatch and (command("STATUS"), copies()) == before
+        expect reply == mismatch and (command("STATUS"), copy_paths()) == before
       }
     }
   })

@@ -1,9 +1,7 @@
 // Devices that fetch an image's blocks.
-import codec
-import sha256
 import server/scenarios { power_loss, start, write_file }
 import /share/wire { Reply }
-import ./scene { command, firmware, lamp, start_rollout, v1, v2, with_server }
+import ./scene { command, copy_path, firmware, lamp, start_rollout, v1, v2, with_server }
 
 with scenarios
 
@@ -57,7 +55,7 @@ test "overwriting the operator's file doesn't change a release" {
 test "a copy that has been cut short isn't passed off as the image" {
   with_server(() => {
     start_rollout("", admitted: 1)
-    write_file("data/images/{codec.hex(sha256.sha256(firmware()))}", firmware()[..100])
+    write_file(copy_path(firmware()), firmware()[..100])
     expect block(0) == :refused(:busy)
   })
 }

@@ -26,10 +26,9 @@ test "whatever fails, a publication leaves no part of an image behind for good" 
     scenarios.write_file("images/fw.bin", "another build")
     expect command("PUBLISH lamp 2.0.1 fw.bin") == "OK"
 
-    paths = scenarios.main_host().edit_disk(disk => disk.files.keys())
-    copies = paths.filter_map(path => path.strip_prefix("data/images/"))
-    expect not copies.is_empty()
-    for name in copies { expect codec.from_hex(name) is not none }
+    names = scene.copy_paths().map(path => Text(path.trim_prefix("data/images/")))
+    expect not names.is_empty()
+    for name in names { expect codec.from_hex(name) is not none }
   })
 }
 

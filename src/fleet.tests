@@ -1,8 +1,6 @@
 // A data folder belongs to one fleet key.
-import codec
-import sha256
 import server/scenarios { checkpoint, kill, power_loss, send_sigterm, start, wait, write_file }
-import ./scene { command, counts, firmware, fleet_key, lamp, start_rollout, with_server }
+import ./scene { command, copy_path, counts, firmware, fleet_key, lamp, start_rollout, with_server }
 
 with scenarios
 
@@ -94,7 +92,7 @@ const old_data = embed "../test/old_data/"
 test "a folder from before fingerprints takes the key of its next start" {
   with_server(autostart: false, () => {
     for (name, bytes) in old_data { write_file("data/{name}", bytes) }
-    write_file("data/images/{codec.hex(sha256.sha256(firmware()))}", firmware())
+    write_file(copy_path(firmware()), firmware())
 
     for _ in 0..2 {
       start_with(fleet_key)

@@ -1,5 +1,4 @@
 // The server's copy of an image is damaged while the server is down.
-import codec
 import sha256
 import server/scenarios { checkpoint, kill, remove_file, start, write_file }
 import /share/names { Image, Model, Version }
@@ -12,7 +11,7 @@ fn lamp_image() -> List<u8> { List.filled_by(3_000, i => u8(i % 251)) }
 
 fn fan_image() -> List<u8> { List.filled_by(3_000, i => u8(i % 241)) }
 
-fn lamp_copy() -> Text { "data/images/{codec.hex(sha256.sha256(lamp_image()))}" }
+fn lamp_copy() -> Text { scene.copy_path(lamp_image()) }
 
 fn fan() -> Device { Device { model: "fan", serial: "1" } }
 

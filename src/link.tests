@@ -1,9 +1,8 @@
 // The real client and the real server, with a link between them that delays and loses replies.
-import codec
 import net
 import tasks
 import server/scenarios { host }
-import ./scene { command, key_of, with_server }
+import ./scene { command, run_client, sample_image, with_server }
 
 with scenarios
 
@@ -42,7 +41,7 @@ data Run { exit_code: Int?, requests: Int, time: Duration }
 
 // Publishes an image, and updates a lamp through the relay.
 fn update(blocks: Int, delay_of: fn(Int) -> Duration?, version: Str = "2.0.0") -> Run {
-  image = List.filled_by(blocks * 1_024, i => u8(i % 251))
+  image = sample_image(blocks * 1_024)
   scenarios.write_file("images/fw.bin", image)
   expect command("PUBLISH lamp {version} fw.bin") == "OK"
   started = Clock.monotonic()
@@ -52,12 +51,7 @@ fn update(blocks: Int, delay_of: fn(Int) -> Duration?, version: Str = "2.0.0") -
     () => host("relay").run_function(() => relay(delay_of)),
     code => {
       scenarios.wait(10ms)  // The relay has to be ready first.
-      code = host("lamp")
-        .run_command(
-          "DEVICE_KEY={codec.hex(key_of("lamp", "1"))} --server relay:9000 --model lamp --serial 1"
-            + " update 1.0.0 updates",
-          program: "device",
-        ).exit_code
+      code = run_client("update 1.0.0 updates", server: "relay:9000").exit_code
     },
   )
 

@@ -1,5 +1,4 @@
 // The server's copy of an image is cut short or removed while the server runs.
-import codec
 import sha256
 import tasks
 import server/scenarios {
@@ -17,7 +16,7 @@ table Build | period: u8 {
 
 fn Build.bytes(self) -> List<u8> { List.filled_by(3_000, i => u8(i % @period)) }
 
-fn Build.path(self) -> Text { "data/images/{codec.hex(sha256.sha256(@bytes()))}" }
+fn Build.path(self) -> Text { scene.copy_path(@bytes()) }
 
 type Loss = cut_short | removed
 

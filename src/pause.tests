@@ -3,7 +3,7 @@ import tasks
 import server/scenarios { checkpoint, kill, start, wait, write_file }
 import /share/names { Serial }
 import ./scene {
-  command, counts, decisions, Device, firmware, history, image_copy, lamp, pause, resume,
+  command, copy_path, counts, decisions, Device, firmware, history, lamp, pause, resume,
   start_rollout, v1, v2, with_server,
 }
 
@@ -209,10 +209,10 @@ test "a paused release's image is checked at a start, and held back as an open o
     for number in 1..=4 { lamp(number).update(:succeeded) }
     pause()
     scenarios.send_sigterm()
-    write_file(image_copy(), "damaged")
+    write_file(copy_path(firmware()), "damaged")
     since = checkpoint()
     start([])
-    expect since.was_logged(image_copy())
+    expect since.was_logged(copy_path(firmware()))
     status = command("STATUS")
     words = status.lines()[1].words().list()
     expect words[2] == "paused"
@@ -234,7 +234,7 @@ const unpaced_data = embed "../test/unpaced_data/"
 test "a folder from before soaks opens as it was, and can be paused" {
   with_server(autostart: false, () => {
     for (name, bytes) in unpaced_data { write_file("data/{name}", bytes) }
-    write_file(image_copy(), firmware())
+    write_file(copy_path(firmware()), firmware())
     start([])
     expect command("STATUS").lines()[1..] == [
       "lamp 2.0.0 open wave=1 places=2 downloading=1 installing=0 succeeded=1 failed=0 silent=0"

@@ -3,9 +3,10 @@ import codec
 import net
 import sha256
 import server/scenarios {
-  close, kill, move_clock, set_disk_fault, start, udp_connect_to, wait, write_bytes,
+  close, CommandResult, host, kill, move_clock, set_disk_fault, start, udp_connect_to, wait,
+  write_bytes,
 }
-import /share/names { Model, Serial, Version }
+import /share/names { Image, Model, Serial, Version }
 import /share/wire { Outcome, Question, Reply, Request }
 import ./device/main as device
 import ./main
@@ -22,10 +23,28 @@ pub fn key_of(model: Str, serial: Str) -> [u8; 32] {
   sha256.hmac_bytes(fleet_key, "device \{{model.size}:{model}} \{{serial.size}:{serial}}")
 }
 
-// Two whole blocks and part of a third, with no two alike.
-pub fn firmware() -> List<u8> { List.filled_by(2_500, i => u8(i % 251)) }
+// Bytes that repeat at this period, so that neighboring blocks aren't alike.
+pub fn sample_image(size: Size, period: u8 = 251) -> List<u8> {
+  List.filled_by(size, i => u8(i % period))
+}
 
-pub fn image_copy() -> Text { "data/images/{codec.hex(sha256.sha256(firmware()))}" }
+// The image in fw.bin, which is two whole blocks and part of a third.
+pub fn firmware() -> List<u8> { sample_image(2_500) }
+
+pub fn hex_digest(image: [u8]) -> Text { codec.hex(sha256.sha256(image)) }
+
+// Where the server keeps its copy of an image.
+pub fn copy_path(image: [u8]) -> Text { "data/images/{hex_digest(image)}" }
+
+// The paths of all of the files that the server has among its copies.
+pub fn copy_paths() -> List<Text> {
+  paths = scenarios.main_host().edit_disk(disk => disk.files.keys())
+  paths.filter(path => path.starts_with("data/images/"))
+}
+
+pub fn offer_of(version: Version, image: [u8]) -> Reply {
+  :offer(version, Image { size: image.size, digest: sha256.sha256(image) })
+}
 
 pub fn with_server(autostart: Bool = true, scene: fn()) {
   scenarios.run(
@@ -131,11 +150,23 @@ pub fn Device.update(self, outcome: Outcome) {
   @report(outcome)
 }
 
+// Runs the real client as lamp 1, on a machine of its own.
+pub fn run_client(
+  arguments: Str,
+  server: Str = "server:8091",
+  key: [u8] = key_of("lamp", "1"),
+) -> CommandResult {
+  host("lamp").run_command(
+    "DEVICE_KEY={codec.hex(key)} --server {server} --model lamp --serial 1 {arguments}",
+    program: "device",
+  )
+}
+
 // Ways for a minute or more to go by that the server mustn't count.
 pub type Trouble = outage | date_jumps | disk_fails
 
-pub fn suffer(trouble: Trouble) {
-  match trouble {
+pub fn Trouble.befall_server(self) {
+  match self {
     :outage => {
       kill()
       wait(2h)

@@ -4,7 +4,7 @@ import tasks
 import server/scenarios { kill, start, wait, write_file }
 import /share/names { Version }
 import ./scene {
-  command, counts, Device, firmware, history, image_copy, lamp, pause, resume, set_soak,
+  command, copy_path, counts, Device, firmware, history, lamp, pause, resume, set_soak,
   start_rollout, v1, v2, with_server,
 }
 
@@ -241,7 +241,7 @@ const soaking_data = embed "../test/soaking_data/"
 test "a folder from before SOAK goes on soaking, and its time served counts toward a new length" {
   with_server(autostart: false, () => {
     for (name, bytes) in soaking_data { write_file("data/{name}", bytes) }
-    write_file(image_copy(), firmware())
+    write_file(copy_path(firmware()), firmware())
     start([])
     expect command("HISTORY lamp 2.0.0").lines()[1..] == [
       "2027-01-06T15:59:39.671Z published by=ann wave=1 places=1 downloading=0 installing=0"

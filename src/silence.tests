@@ -88,7 +88,7 @@ test "the server's own trouble isn't taken for a device's silence" {
     start_rollout("first=1 silence=30s", admitted: 1)
     lamp(1).install()
     wait(10s)
-    scene.suffer(each(scene.Trouble.all))
+    each(scene.Trouble.all).befall_server()
     wait(10s)
     expect counts("lamp") == "open wave=1 places=1 installing=1"
 

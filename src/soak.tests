@@ -103,7 +103,7 @@ test "the server's own trouble doesn't count toward a soak, or lose the time ser
     start_rollout("first=1 soak=30s", admitted: 0)
     lamp(1).update(:succeeded)
     wait(10s)
-    scene.suffer(each(scene.Trouble.all))
+    each(scene.Trouble.all).befall_server()
     wait(15s)
     expect counts("lamp").starts_with("open wave=1 places=1 succeeded=1 soak_left=")
     wait(10s)
