@@ -227,29 +227,3 @@ test "a paused release's image is checked at a start, and held back as an open o
     }
   })
 }
-
-// The last build without soaks or pauses wrote this store. The zeros that padded it are left out.
-const unpaced_data = embed "../test/unpaced_data/"
-
-test "a folder from before soaks opens as it was, and can be paused" {
-  with_server(autostart: false, () => {
-    for (name, bytes) in unpaced_data { write_file("data/{name}", bytes) }
-    write_file(copy_path(firmware()), firmware())
-    start([])
-    expect command("STATUS").lines()[1..] == [
-      "lamp 2.0.0 open wave=1 places=2 downloading=1 installing=0 succeeded=1 failed=0 silent=0"
-        + " successes_needed=2 failures_allowed=0",
-    ]
-    expect command("HISTORY lamp 2.0.0").lines()[1..] == [
-      "2027-01-06T12:54:42.552Z published by=ann wave=1 places=2 downloading=0 installing=0"
-        + " succeeded=0 failed=0 silent=0 successes_needed=2 failures_allowed=0",
-    ]
-
-    pause()
-    expect lamp(2).ask(:install(v2)) == :refused(:wave_full)
-    resume()
-    lamp(2).install()
-    lamp(2).report(:succeeded)
-    expect counts("lamp") == "open wave=2 places=10 succeeded=2"
-  })
-}

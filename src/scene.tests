@@ -67,6 +67,16 @@ pub fn with_server(autostart: Bool = true, scene: fn()) {
   )
 }
 
+pub fn start_with_key(key: Str) { start(["FLEET_KEY={key}"]) }
+
+// Starts a server that's stopped, and expects it to exit at once.
+pub fn expect_key_refused(key: Str) {
+  since = scenarios.checkpoint()
+  start_with_key(key)
+  expect since.exit_codes() == [2] and since.was_logged("FLEET_KEY") and since.output() == ""
+  expect since.places_reached(key).is_empty() and scenarios.count_writes_containing(key) == 0
+}
+
 // Sends text on the named connection, which stays open, and returns what comes back.
 pub fn send(connection: Str, text: Str) -> Text {
   write_bytes(connection, text, 10s).bytes().utf8_lossy()
@@ -103,6 +113,12 @@ pub fn counts(model: Str) -> Text {
       word => word.cut('=') is not ("successes_needed" | "failures_allowed", _) | (_, some("0"))
     )
     .join(" ")
+}
+
+// Returns the seconds that STATUS says are left of the lamps' soak.
+pub fn soak_left() -> Int {
+  (_, left) = counts("lamp").cut_text(" soak_left=")
+  (left else panic("it's soaking")).trim_suffix("s").to_int() else panic("it's in seconds")
 }
 
 pub data Device { model: Model, serial: Serial }

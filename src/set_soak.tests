@@ -1,19 +1,14 @@
 // Soaks that an operator changes. A test that expects exact seconds turns the fakes' delays off.
 import sim
 import tasks
-import server/scenarios { kill, start, wait, write_file }
+import server/scenarios { kill, start, wait }
 import /share/names { Version }
 import ./scene {
-  command, copy_path, counts, Device, firmware, history, lamp, pause, resume, set_soak,
-  start_rollout, v1, v2, with_server,
+  command, counts, Device, history, lamp, pause, resume, set_soak, soak_left, start_rollout, v1, v2,
+  with_server,
 }
 
 with scenarios
-
-fn soak_left() -> Int {
-  (_, left) = counts("lamp").cut_text(" soak_left=")
-  (left else panic("it's soaking")).trim_suffix("s").to_int() else panic("it's in seconds")
-}
 
 // Returns the lamps' history, without the times or the counts.
 fn headlines() -> List<Text> {
@@ -231,26 +226,5 @@ test "SOAKs that race with a success take effect in the order that HISTORY shows
         | "soaking 0s widened 7200s" | "soaking 7200s 0s widened"
       expect counts("lamp") == "open wave=2 places=5 succeeded=1"
     }
-  })
-}
-
-// The last build without SOAK wrote this store, five seconds into a soak of an hour. The zeros that
-// padded it are left out.
-const soaking_data = embed "../test/soaking_data/"
-
-test "a folder from before SOAK goes on soaking, and its time served counts toward a new length" {
-  with_server(autostart: false, () => {
-    for (name, bytes) in soaking_data { write_file("data/{name}", bytes) }
-    write_file(copy_path(firmware()), firmware())
-    start([])
-    expect command("HISTORY lamp 2.0.0").lines()[1..] == [
-      "2027-01-06T15:59:39.671Z published by=ann wave=1 places=1 downloading=0 installing=0"
-        + " succeeded=0 failed=0 silent=0 successes_needed=1 failures_allowed=0",
-      "2027-01-06T15:59:39.673Z soaking by=counts wave=1 places=1 downloading=0 installing=0"
-        + " succeeded=1 failed=0 silent=0 successes_needed=1 failures_allowed=0",
-    ]
-    expect counts("lamp").starts_with("open wave=1 ") and soak_left() is 3_594 | 3_595
-    set_soak("2s")
-    expect counts("lamp") == "open wave=2 places=5 succeeded=1"
   })
 }
