@@ -1,7 +1,7 @@
 // The operator's console, on the real main.
 import tasks
-import server/scenarios { checkpoint, power_loss, start, write_bytes }
-import ./scene { command, history, key_of, with_server }
+import server/scenarios { checkpoint, power_loss, start, write_bytes, write_file }
+import ./scene { command, history, key_of, sample_image, token, with_server }
 
 with scenarios
 
@@ -63,7 +63,7 @@ test "when two operators publish one version at once, only one succeeds" {
 
 test "operators can publish for different models at once" {
   with_server(() => {
-    scenarios.write_file("images/other.bin", "another build")
+    write_file("images/other.bin", "another build")
     releases = ["lamp 2.0.0 fw.bin", "plug 2.0.0 fw.bin", "lock 2.0.0 other.bin"]
     replies = simulate(
       only: [],
@@ -86,6 +86,33 @@ test "an operator's halt is recorded once, and outlasts a newer release" {
     expect command("HISTORY lamp 1.0.0").starts_with("OK 2\n2027-03-01T09:00:")
     expect command("STATUS").contains("\nlamp 1.0.0 halted ")
     expect since.was_logged("halted by=ann")
+  })
+}
+
+test "each decision is recorded under the operator who made it" {
+  with_server(() => {
+    (ann, bob) = (token, "fedcba9876543210fedcba9876543210")
+    start(["OPERATORS=ann:{ann},bob:{bob}"])
+    write_file("images/x", sample_image(3_000))
+    for (operator, line) in [
+      (ann, "PUBLISH lamp 2.0.0 x"),
+      (bob, "PAUSE lamp 2.0.0"),
+      (ann, "SOAK lamp 2.0.0 10m"),
+      (bob, "RESUME lamp 2.0.0"),
+      (bob, "HALT lamp 2.0.0"),
+      (ann, "HALT lamp 2.0.0"),
+    ] {
+      expect command(line, as_token: operator) == "OK"
+    }
+
+    start([])
+    expect history("lamp 2.0.0").map(line => Text(line.cut_text(" wave=").0)) == [
+      "published by=ann",
+      "paused by=bob",
+      "soak_set by=ann soak=600s",
+      "resumed by=bob",
+      "halted by=bob",
+    ]
   })
 }
 
@@ -115,6 +142,20 @@ test "each device has its own key" {
   with_server(() => {
     expect command("KEY lamp 12") == "OK {codec.hex(key_of("lamp", "12"))}"
     expect command("KEY lamp 12") != command("KEY lamp1 2")
+  })
+}
+
+test "an option takes its last value, though each has to be valid" {
+  with_server(() => {
+    write_file("images/x", sample_image(3_000))
+    expect command("PUBLISH lamp 02.0.0 x first=1 tolerance=0 first=4 tolerance=25") == "OK"
+    expect command("STATUS lamp\r").lines() == [
+      "OK 1",
+      "lamp 2.0.0 open wave=1 places=4 downloading=0 installing=0 succeeded=0 failed=0 silent=0"
+        + " successes_needed=3 failures_allowed=1",
+    ]
+    expect command("STATUS fan") == "OK 0"
+    expect command("PUBLISH lamp 2.0.1 x first=0 first=4").starts_with("ERR option ")
   })
 }
 

@@ -21,9 +21,15 @@ fn Build.bytes(self) -> List<u8> { sample_image(3_000, @period) }
 
 fn Build.path(self) -> Text { copy_path(@bytes()) }
 
-type Damage = flipped(at: u16, bit: u8) | cut_to(u16) | longer(by: u8) | missing | unreadable
+type Damage =
+  | flipped(at: u16, bit: u8)
+  | cut_to(u16)
+  | longer(by: u8)
+  | missing
+  | unreadable
+  | now_a_folder
 
-// The damage that a request for the last block finds. A start finds any.
+// Damage that a request for the last block finds. A start finds any.
 table Loss  | damage: Damage {
   cut_short | :cut_to(2_000)
   removed   | :missing
@@ -37,6 +43,10 @@ fn Build.spoil(self, damage: Damage) {
     :longer(by) => bytes.grow_by(1 + Int(by), 0)
     :missing => return remove_file(@path())
     :unreadable => return main_host().edit_disk(disk => disk.denied.push(@path()))
+    :now_a_folder => {
+      remove_file(@path())
+      return main_host().edit_disk(disk => { disk.folders[@path()] = true })
+    }
   }
 
   write_file(@path(), bytes)
@@ -222,6 +232,31 @@ test "a copy that a block finds lost holds back each release that uses it" {
     expect since.was_logged(Build.lamp.path())
     lamp(1).install()
     lamp(1).report(:succeeded)
+  })
+}
+
+test "a copy that's cut short is served up to the cut, until a request goes past it" {
+  with_server(() => {
+    publish("lamp 2.0.0", :lamp)
+    image = Build.lamp.bytes()
+    expect lamp(1).ask(:check(v1)) == offer_of(v2, image)
+    Build.lamp.spoil(:cut_to(2_048))
+    expect lamp(1).ask(:block(v2, 0)) == :block(image[..1_024])
+    expect lamp(1).ask(:block(v2, 1)) == :block(image[1_024..2_048])
+    expect lamp(2).ask(:check(v1)) == offer_of(v2, image) and not is_marked("lamp")
+
+    for index in [u32(2), 0] { expect lamp(1).ask(:block(v2, index)) == :refused(:busy) }
+    expect lamp(1).ask(:block(v2, 3)) == :refused(:no_such_block) and is_marked("lamp")
+  })
+}
+
+test "a copy is lost if a folder has its name" {
+  with_server(() => {
+    publish("lamp 2.0.0", :lamp)
+    expect lamp(1).ask(:check(v1)) is some(:offer(_, _))
+    Build.lamp.spoil(:now_a_folder)
+    expect main_host().edit_disk(disk => disk.is_folder(Build.lamp.path()))
+    expect lamp(1).ask(:block(v2, 0)) == :refused(:busy) and is_marked("lamp")
   })
 }
 

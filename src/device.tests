@@ -1,7 +1,9 @@
 // The real device client, on a machine of its own, with the real server.
+import codec
 import io
 import tasks
 import server/scenarios { CommandResult, heal_network, host, partition, wait }
+import /share/wire { Question }
 import ./scene {
   command, copy_path, counts, firmware, hex_digest, key_of, run_client, sample_image, start_rollout,
   with_server,
@@ -131,7 +133,7 @@ test "whenever a second run starts, the first still hands over its image" {
 test "a device waits out a short outage, and gives up if its key is wrong" {
   with_server(() => {
     start_rollout("", admitted: 0)
-    expect run_client("update 1.0.0 updates", key: key_of("lamp", "2")).exit_code == 1
+    expect run_client("update 1.0.0 updates", key_setting: scene.key_setting_of("2")).exit_code == 1
 
     partition([host("lamp")])
     (result, _) = tasks.all(update, () => {
@@ -140,6 +142,18 @@ test "a device waits out a short outage, and gives up if its key is wrong" {
     })
 
     expect result.exit_code == 0
+  })
+}
+
+test "without a well-formed key, the client sends nothing and makes no folder" {
+  with_server(() => {
+    start_rollout("", admitted: 0)
+    digits = codec.hex(key_of("lamp", "1"))
+    setting = each("", "DEVICE_KEY={digits[2..]}", "DEVICE_KEY=g{digits[1..]}")
+    expect run_client("update 1.0.0 updates", key_setting: setting)
+      == CommandResult { exit_code: 2, stderr: "device: DEVICE_KEY has to be 64 hex digits\n" }
+    expect Udp.write never called
+    expect not host("lamp").edit_disk(disk => disk.is_folder("updates"))
   })
 }
 
@@ -315,6 +329,30 @@ test "a finished download that's changed during a pause is fetched again, and no
     }
 
     expect installed() == image
+  })
+}
+
+// What the client has asked so far, over all of its runs.
+fn questions() -> List<Question> {
+  Udp.write.calls.filter_map(call => wire.decode_request(call.args.bytes)?.question)
+}
+
+fn blocks_asked_for() -> Int { questions().count(question => question is :block(_, _)) }
+
+test "a kept image outlasts a halt, and serves a newer release of the same bytes" {
+  with_server(() => {
+    image = sample_image(3_000)
+    start_paused(image)
+    kept = Map.of_pairs([(Text("whole.part"), copy image)])
+    expect update() == refused and folder() == kept and blocks_asked_for() == 3
+
+    expect command("HALT lamp 2.0.0") == "OK"
+    expect update_without_writing() == CommandResult { exit_code: 3, stdout: "halted\n" }
+    expect folder() == kept
+
+    expect command("PUBLISH lamp 2.0.1 fw.bin") == "OK"
+    expect update() == CommandResult { stdout: "install 2.0.1\n" } and blocks_asked_for() == 3
+    expect folder() == Map.of_pairs([(Text("2.0.1.bin"), image)])
   })
 }
 

@@ -83,8 +83,8 @@ pub fn send(connection: Str, text: Str) -> Text {
 }
 
 // Signs in on a new connection, and returns the reply to one command, or "" if there's none.
-pub fn command(line: Str, connection: Str = "console") -> Text {
-  is_signed_in = send(connection, "AUTH {token}\n") == "OK\n"
+pub fn command(line: Str, connection: Str = "console", as_token: Str = token) -> Text {
+  is_signed_in = send(connection, "AUTH {as_token}\n") == "OK\n"
   reply = if is_signed_in { send(connection, "{line}\n") } else { "" }
   close(connection)
   reply.trim_end()
@@ -166,14 +166,17 @@ pub fn Device.update(self, outcome: Outcome) {
   @report(outcome)
 }
 
+// The variable that gives the client this lamp's key.
+pub fn key_setting_of(serial: Str) -> Text { "DEVICE_KEY={codec.hex(key_of("lamp", serial))}" }
+
 // Runs the real client as lamp 1, on a machine of its own.
 pub fn run_client(
   arguments: Str,
   server: Str = "server:8091",
-  key: [u8] = key_of("lamp", "1"),
+  key_setting: Text = key_setting_of("1"),
 ) -> CommandResult {
   host("lamp").run_command(
-    "DEVICE_KEY={codec.hex(key)} --server {server} --model lamp --serial 1 {arguments}",
+    "{key_setting} --server {server} --model lamp --serial 1 {arguments}",
     program: "device",
   )
 }
