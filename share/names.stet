@@ -39,8 +39,21 @@ pub const max_image_size = 256 << 20
 
 pub type ImageSize = Int where 1 <= it <= max_image_size
 
-// What a device needs to know to fetch an image and check it. The digest is its SHA-256.
-pub data Image { size: ImageSize, digest: [u8; 32] }
+// A SHA-256.
+pub type Digest = [u8; 32]
+
+// What a device needs to know to fetch an image and check it.
+pub data Image { size: ImageSize, digest: Digest }
+
+// Digests, devices' keys and fingerprints all have 32 bytes. Returns none for any other number.
+pub fn to_32_bytes(bytes: [u8]) -> [u8; 32]? {
+  claim never panics
+
+  if bytes.size != 32 { return none }
+  var array = [u8(0); 32]
+  for at, byte in bytes { array[at] = byte }
+  array
+}
 
 expect Version.read("1.10.2") == Version { major: 1, minor: 10, patch: 2 }
 expect Version { major: 1, minor: 10, patch: 0 } > Version { major: 1, minor: 9, patch: 7 }

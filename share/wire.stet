@@ -45,13 +45,6 @@ pub type Reply =
   | refused(Refusal)
   | retry(pass: u64)
 
-pub fn key_of(bytes: [u8]) -> DeviceKey? {
-  if bytes.size != 32 { return none }
-  var key: DeviceKey = [0; 32]
-  for at, byte in bytes { key[at] = byte }
-  key
-}
-
 // ## Requests
 
 pub fn encode_request(request: Request, key: DeviceKey) -> List<u8> {

@@ -47,13 +47,13 @@ fn try_to_answer(request: Request, data: Path) -> Reply {
         and State.admit(_, request.model, request.serial, running) returned (version, image)
       :block(version, index) => result is :block(bytes)
         and any State.place_of(_, key) returned rollout {
-          key == key_of(request, version)
+          key == install_key(request, version)
             and images.fetch_block(data, rollout.image, index) returned bytes
         }
       :install(version) =>
-        result is :permitted and State.permit(_, key_of(request, version), _) returned _
-      :report(version, outcome) =>
-        result is :recorded and State.report(_, key_of(request, version), outcome, _) returned _
+        result is :permitted and State.permit(_, install_key(request, version), _) returned _
+      :report(version, outcome) => result is :recorded
+        and State.report(_, install_key(request, version), outcome, _) returned _
     }
   }
 
@@ -63,11 +63,11 @@ fn try_to_answer(request: Request, data: Path) -> Reply {
 
   // The harm: a device is counted for something that it didn't say.
   claim before State.permit(_, key, _) {
-    request.question is :install(version) and key == key_of(request, version)
+    request.question is :install(version) and key == install_key(request, version)
   }
 
   claim before State.report(_, key, outcome, _) {
-    request.question == :report(key.1, outcome) and key == key_of(request, key.1)
+    request.question == :report(key.1, outcome) and key == install_key(request, key.1)
   }
 
   Request { model, serial, question, .. } = request
@@ -150,6 +150,6 @@ spec fn is_unmarked(model: Model, version: Version) -> Bool {
   last Findings.known() returned damaged and not damaged.has((model, version))
 }
 
-spec fn key_of(request: Request, version: Version) -> InstallKey {
+spec fn install_key(request: Request, version: Version) -> InstallKey {
   (request.model, version, request.serial)
 }

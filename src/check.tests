@@ -3,7 +3,7 @@ import tasks
 import server/scenarios { udp_connect_to, wait, write_bytes }
 import /share/names
 import /share/wire { Reply, Request }
-import ./scene { command, counts, firmware, key_of, lamp, v1, v2, with_server }
+import ./scene { command, counts, firmware, device_key, lamp, v1, v2, with_server }
 
 with scenarios
 
@@ -56,10 +56,13 @@ test "a datagram that isn't signed by its device gets no reply" {
   with_server(() => {
     udp_connect_to("stranger", scene.device_port)
     datagram = each(
-      wire.encode_request(check_with(0), key_of("lamp", "2")),
-      wire.encode_request(check_with(0), key_of("plug", "1")),
+      wire.encode_request(check_with(0), device_key("lamp", "2")),
+      wire.encode_request(check_with(0), device_key("plug", "1")),
       concat(["FQ"]),
-      concat([wire.encode_request(check_with(0), key_of("lamp", "1")), List.filled(300, u8(0))]),
+      concat([
+        wire.encode_request(check_with(0), device_key("lamp", "1")),
+        List.filled(300, u8(0)),
+      ]),
       List.filled(2_000, u8(0)),
     )
     expect write_bytes("stranger", datagram, 1s).bytes().is_empty()
@@ -76,7 +79,7 @@ test "one device can't report or install for another, even with a good pass" {
       Request { ..check_with(pass), question: :report(v2, :failed) },
       Request { ..check_with(pass), serial: "2", question: :install(v2) },
     ] {
-      datagram = wire.encode_request(forged, key_of("lamp", "3"))
+      datagram = wire.encode_request(forged, device_key("lamp", "3"))
       expect write_bytes("thief", datagram, 1s).bytes().is_empty()
     }
 

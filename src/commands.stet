@@ -1,8 +1,7 @@
 // Parses an operator's line into a command. README.md lists them.
 import codec
 import time
-import /share/names { Model, Serial, Version }
-import ./images { Digest }
+import /share/names { Digest, Model, Serial, to_32_bytes, Version }
 import ./policy { FirstWave, Growth, Policy, Soak, Tolerance, Window }
 import ./rejection { Rejection }
 
@@ -63,7 +62,7 @@ fn set_option(edit options: Options, option: Str) -> ()? {
     "download" => options.policy.download = try parse_window(value)
     "silence" => options.policy.silence = try parse_window(value)
     "soak" => options.policy.soak = try parse_soak(value)
-    "sha256" => options.digests.push(try Digest.of(try codec.from_hex(value)))
+    "sha256" => options.digests.push(try to_32_bytes(try codec.from_hex(value)))
     else => return none
   }
 

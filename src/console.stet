@@ -47,7 +47,7 @@ pub fn handle_connection(
     line = connection.read_line(max_line_size)
     reply = run(commands.parse(line), operator, fleet_key, image_folder, data) catch e {
       match e {
-        Rejection(reason) => "ERR {reason.word()} {reason.message}"
+        Rejection(reason) => "ERR {reason.word} {reason.message}"
         else => {
           Log.line("a command failed: {e}")
           "ERR down it may or may not have been saved"
@@ -116,8 +116,7 @@ fn run(
 
   // The harm: a release has other bytes than the operator meant, even if PUBLISH then fails.
   claim before State.publish(_, _, image, _, _, _) {
-    command is :publish(_, _, _, given)
-      and every digest in given.digests { digest[..] == image.digest[..] }
+    command is :publish(_, _, _, given) and every digest in given.digests { digest == image.digest }
   }
 
   claim before images.keep(_, _, digests) {

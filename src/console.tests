@@ -1,7 +1,7 @@
 // The operator's console, on the real main.
 import tasks
 import server/scenarios { checkpoint, power_loss, start, write_bytes, write_file }
-import ./scene { command, history, key_of, sample_image, token, with_server }
+import ./scene { command, history, device_key, sample_image, token, with_server }
 
 with scenarios
 
@@ -140,7 +140,7 @@ test "halting an older release again doesn't pass for halting the model" {
 
 test "each device has its own key" {
   with_server(() => {
-    expect command("KEY lamp 12") == "OK {codec.hex(key_of("lamp", "12"))}"
+    expect command("KEY lamp 12") == "OK {codec.hex(device_key("lamp", "12"))}"
     expect command("KEY lamp 12") != command("KEY lamp1 2")
   })
 }

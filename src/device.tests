@@ -5,8 +5,8 @@ import tasks
 import server/scenarios { CommandResult, heal_network, host, partition, wait }
 import /share/wire { Question }
 import ./scene {
-  command, copy_path, counts, firmware, hex_digest, key_of, run_client, sample_image, start_rollout,
-  with_server,
+  command, copy_path, counts, firmware, hex_digest, device_key, run_client, sample_image,
+  start_rollout, with_server,
 }
 
 with scenarios
@@ -148,7 +148,7 @@ test "a device waits out a short outage, and gives up if its key is wrong" {
 test "without a well-formed key, the client sends nothing and makes no folder" {
   with_server(() => {
     start_rollout("", admitted: 0)
-    digits = codec.hex(key_of("lamp", "1"))
+    digits = codec.hex(device_key("lamp", "1"))
     setting = each("", "DEVICE_KEY={digits[2..]}", "DEVICE_KEY=g{digits[1..]}")
     expect run_client("update 1.0.0 updates", key_setting: setting)
       == CommandResult { exit_code: 2, stderr: "device: DEVICE_KEY has to be 64 hex digits\n" }

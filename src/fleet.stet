@@ -5,7 +5,7 @@ import keys
 import server/config
 import server/rules
 import server/saved_state
-import /share/names { Model, Serial }
+import /share/names { Model, Serial, to_32_bytes }
 import /share/wire { DeviceKey }
 import ./state { database, Fingerprint, State }
 
@@ -46,7 +46,7 @@ pub fn own_folder(fleet_key: keys.Key) {
 fn fingerprint_of(fleet_key: keys.Key) -> Fingerprint {
   :ok(bytes) =
     Keys.sign(fleet_key, "data folder") else fail error.other("the fleet key couldn't sign")
-  wire.key_of(bytes) else fail config.exit_error(2, "FLEET_KEY has to use SHA-256")
+  to_32_bytes(bytes) else fail config.exit_error(2, "FLEET_KEY has to use SHA-256")
 }
 
 // Keys are built into devices, so this message can never change.
@@ -55,5 +55,5 @@ fn identity(model: Model, serial: Serial) -> keys.Message { "device {model} {ser
 pub fn device_key(fleet_key: keys.Key, model: Model, serial: Serial) -> DeviceKey {
   :ok(bytes) = Keys.sign(fleet_key, identity(model, serial))
     else fail error.other("the fleet key couldn't sign")
-  wire.key_of(bytes) else fail error.other("the fleet key has to use SHA-256")
+  to_32_bytes(bytes) else fail error.other("the fleet key has to use SHA-256")
 }

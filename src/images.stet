@@ -5,7 +5,7 @@ import file_changes
 import io
 import sha256
 import /share/image_file { has_digest }
-import /share/names { Image, ImageSize, max_image_size }
+import /share/names { Digest, Image, ImageSize, max_image_size }
 import /share/wire { block_size, Refusal }
 import ./damage { Damaged, Findings }
 import ./rejection { Rejection }
@@ -13,9 +13,6 @@ import ./state { database, RolloutKey, State }
 
 // A copy is missing or too short.
 data Lost {}
-
-// The SHA-256 that an operator says an image has.
-pub type Digest = List<u8> where it.size == 32
 
 // Returns the contents of a file in the operator's folder.
 pub fn read_new(folder: Path, name: Str) -> List<u8> fails Rejection {
@@ -47,7 +44,7 @@ pub fn keep(data: Path, contents: [u8], digests: [Digest]) -> Image {
 
   size = ImageSize.of(contents.size) else fail Rejection.size
   image = Image { size, digest: sha256.sha256(contents) }
-  if digests.any(digest => digest[..] != image.digest[..]) { fail Rejection.digest }
+  if digests.any(digest => digest != image.digest) { fail Rejection.digest }
   io.make_folders("{data}/images")
   _ = file_changes.remove_temps("{data}/images")  // A crash may have left part of another image.
   io.save(path_of(data, image), contents)

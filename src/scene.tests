@@ -19,7 +19,7 @@ pub const token = "0123456789abcdef0123456789abcdef"
 pub const fleet_key = "a fleet key that is only for tests"
 
 // Works out a device's key as PROTOCOL.md says, without asking the server.
-pub fn key_of(model: Str, serial: Str) -> [u8; 32] {
+pub fn device_key(model: Str, serial: Str) -> [u8; 32] {
   sha256.hmac_bytes(fleet_key, "device \{{model.size}:{model}} \{{serial.size}:{serial}}")
 }
 
@@ -127,7 +127,7 @@ pub fn lamp(number: Int) -> Device { Device { model: "lamp", serial: Serial("{nu
 
 // Sends one datagram from the named socket. Returns none if its reply doesn't come.
 pub fn exchange(socket: Str, request: Request) -> Reply? {
-  key = key_of(request.model, request.serial)
+  key = device_key(request.model, request.serial)
   datagram = wire.encode_request(request, key)
   udp_connect_to(socket, device_port)
   wire.decode_reply(write_bytes(socket, datagram, 5s).bytes(), datagram, key)
@@ -167,7 +167,7 @@ pub fn Device.update(self, outcome: Outcome) {
 }
 
 // The variable that gives the client this lamp's key.
-pub fn key_setting_of(serial: Str) -> Text { "DEVICE_KEY={codec.hex(key_of("lamp", serial))}" }
+pub fn key_setting_of(serial: Str) -> Text { "DEVICE_KEY={codec.hex(device_key("lamp", serial))}" }
 
 // Runs the real client as lamp 1, on a machine of its own.
 pub fn run_client(

@@ -2,15 +2,17 @@
 import codec
 import server/scenarios { checkpoint, count_writes_containing, set_disk_fault, write_bytes }
 import /share/wire { Request }
-import ./scene { command, fleet_key, key_of, lamp, send, start_rollout, token, v1, v2, with_server }
+import ./scene {
+  command, fleet_key, device_key, lamp, send, start_rollout, token, v1, v2, with_server,
+}
 
 with scenarios
 
 test "no secret is logged, saved or sent, except for the key that an operator asks for" {
   with_server(() => {
     since = checkpoint()
-    device_key = codec.hex(key_of("lamp", "1"))
-    expect command("KEY lamp 1") == "OK {device_key}"
+    lamp_key = codec.hex(device_key("lamp", "1"))
+    expect command("KEY lamp 1") == "OK {lamp_key}"
 
     start_rollout("", admitted: 2)
     lamp(1).update(:failed)
@@ -38,7 +40,7 @@ test "no secret is logged, saved or sent, except for the key that an operator as
     expect since.was_logged("can't answer a device") and since.was_logged("a command failed")
     set_disk_fault(:ok)
 
-    for secret in [fleet_key, token, device_key[..]] {
+    for secret in [fleet_key, token, lamp_key[..]] {
       expect not replies.contains(secret)
       expect since.places_reached(secret).is_empty() and count_writes_containing(secret) == 0
     }

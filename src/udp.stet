@@ -7,7 +7,7 @@ import tasks
 import /share/wire { DeviceKey, Reply, Request }
 import ./answers
 import ./fleet
-import ./replays { DatagramId, Memory, Replays, Verdict }
+import ./replays { Memory, Replays, Verdict }
 
 data Datagram { sender: net.Peer, bytes: List<u8> }
 

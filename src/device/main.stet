@@ -4,7 +4,7 @@ import codec
 import io
 import settings
 import /share/image_file { has_digest }
-import /share/names { Image, Model, Serial, Version }
+import /share/names { Image, Model, Serial, to_32_bytes, Version }
 import /share/wire { block_size, DeviceKey, Outcome, Refusal, Reply }
 import ./downloads
 import ./link { Link, Unreachable }
@@ -45,7 +45,7 @@ fn main() -> u8 {
 }
 
 fn read_key() -> DeviceKey? {
-  wire.key_of(try codec.from_hex((try settings.secret("DEVICE_KEY")).expose()))
+  to_32_bytes(try codec.from_hex((try settings.secret("DEVICE_KEY")).expose()))
 }
 
 fn run(options: Options, key: DeviceKey) {
