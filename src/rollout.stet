@@ -17,7 +17,7 @@ pub fn Phase.is_live(self) -> Bool {
   self is :open | :paused
 }
 
-// What a device's new standing led to.
+// What a rollout's counts decide. Each method that can lead to one returns it, to be recorded.
 pub type Verdict = soaking | widened | halted
 
 pub type Rollout {
@@ -162,12 +162,13 @@ fn Rollout.is_enough(self, counts: Counts) -> Bool {
 // Returns the whole seconds that are left, which is 0 from the soak's end until the wave widens.
 pub fn Rollout.soak_left(self, clock: Int) -> Int? { max((try @soak_end) - @time(clock), 0) }
 
-// Widens the wave if its soak is over, and returns whether it did. Like a deadline, the soak's end
-// has to be passed and not just reached.
-pub fn Rollout.end_soak(edit self, clock: Int) -> Bool {
+// Widens the wave if its soak is over. Like a deadline, the soak's end has to be passed and not
+// just reached.
+pub fn Rollout.end_soak(edit self, clock: Int) -> Verdict? {
   is_over = @phase is :open and @soak_end is some(end) and end < @time(clock)
-  if is_over { @widen() }
-  is_over
+  if not is_over { return none }
+  @widen()
+  :widened
 }
 
 // The ticks for which the wave has soaked, or none if it isn't soaking.
@@ -177,18 +178,26 @@ pub spec fn Rollout.served(self, clock: Int) -> Int? {
 }
 
 // Gives this wave and later ones a new soak, and widens the wave if it's open and has served that.
-pub fn Rollout.set_soak(edit self, soak: Soak, clock: Int) {
+pub fn Rollout.set_soak(edit self, soak: Soak, clock: Int) -> Verdict? {
   require @phase.is_live()
 
   time = @time(clock)
+  var verdict: Verdict? = none
   if @soak_end is some(old_end) {
     end = old_end - @policy.soak + soak
-    if @phase is :open and (soak == 0 or end < time) { @widen() } else { @soak_end = end }
+    if @phase is :open and (soak == 0 or end < time) {
+      @widen()
+      verdict = :widened
+    } else {
+      @soak_end = end
+    }
   } else if soak > 0 and @is_enough(@counts) {
     @soak_end = time + soak  // Its successes came during a pause, when it had no soak.
+    verdict = :soaking
   }
 
   @policy.soak = soak
+  verdict
 }
 
 fn Rollout.widen(edit self) {
@@ -205,13 +214,15 @@ pub fn Rollout.pause(edit self, clock: Int) {
 }
 
 // Widens the wave if only the pause was holding it back.
-pub fn Rollout.resume(edit self, clock: Int) {
+pub fn Rollout.resume(edit self, clock: Int) -> Verdict? {
   require @phase is :paused
 
   is_served = @policy.soak == 0 or (@soak_end is some(end) and end < @paused_at)
-  if is_served and @is_enough(@counts) { @widen() }
+  widens = is_served and @is_enough(@counts)
+  if widens { @widen() }
   @restart_time(clock)
   @phase = :open
+  if widens { :widened } else { none }
 }
 
 pub fn Rollout.halt(edit self, clock: Int) {

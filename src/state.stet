@@ -8,7 +8,7 @@ import /share/wire { Outcome, Refusal }
 import ./decision { Action, Decision }
 import ./policy { Counts, Policy, Soak, Standing }
 import ./rejection { Rejection }
-import ./rollout { Rollout }
+import ./rollout { Rollout, Verdict }
 
 pub type RolloutKey = (Model, Version)
 pub type InstallKey = (Model, Version, Serial)
@@ -147,6 +147,26 @@ fn State.record(
   @decisions.insert((key.0, key.1, @decisions.count_under(key)), decision)
 }
 
+// Saves what `judged` has become, and records the verdict that the change led to, if there was one.
+fn State.save_judged(
+  edit self,
+  key: RolloutKey,
+  judged: Rollout,
+  rollout: Rollout,
+  verdict: Verdict?,
+  now: Moment,
+) {
+  @rollouts.put(key, rollout)
+  action: Action = match verdict {
+    some(:soaking) => :soaking
+    some(:widened) => :widened
+    some(:halted) => :halted
+    none => return
+  }
+
+  @record(key, action, judged, rollout.counts, now)
+}
+
 // ## What operators do
 
 // The first fleet key is kept for good.
@@ -247,10 +267,9 @@ pub fn State.resume(edit self, key: RolloutKey, operator: Str, now: Moment) {
   if judged.phase is :halted { fail Rejection.halted }
   if judged.phase is :open { return }
   var rollout = copy judged
-  rollout.resume(@clock)
-  @rollouts.put(key, rollout)
+  verdict = rollout.resume(@clock)
   @record(key, :resumed(operator), judged, rollout.counts, now)
-  if rollout.wave != judged.wave { @record(key, :widened, judged, rollout.counts, now) }
+  @save_judged(key, judged, rollout, verdict, now)
 }
 
 // The release has this soak, with the other options, image, counts and phase that it had. No device
@@ -304,14 +323,9 @@ pub fn State.set_soak(edit self, key: RolloutKey, soak: Soak, operator: Str, now
   if judged.phase is :halted { fail Rejection.halted }
   if judged.policy.soak == soak { return }
   var rollout = copy judged
-  rollout.set_soak(soak, @clock)
-  @rollouts.put(key, rollout)
+  verdict = rollout.set_soak(soak, @clock)
   @record(key, :soak_set(operator, soak), judged, rollout.counts, now)
-  if rollout.wave != judged.wave {
-    @record(key, :widened, judged, rollout.counts, now)
-  } else if judged.soak_end is none and rollout.soak_end is not none {
-    @record(key, :soaking, judged, rollout.counts, now)
-  }
+  @save_judged(key, judged, rollout, verdict, now)
 }
 
 // An operator has to name a model's newest release, so that a slip can't pass for success.
@@ -585,7 +599,7 @@ spec fn State.is_due_before(self, key: InstallKey, name: Text, time: Int) -> Boo
     and name_of(key.0, key.1) == name
 }
 
-pub fn State.downloads_before(self, name: Text, time: Int, limit: Int) -> List<InstallKey> {
+fn State.downloads_before(self, name: Text, time: Int, limit: Int) -> List<InstallKey> {
   claim every key in result { @is_due_before(key, name, time) }
   claim if result.is_empty() and limit > 0 {
     every key: InstallKey { not @is_due_before(key, name, time) }
@@ -659,9 +673,8 @@ pub fn State.end_soak(edit self, key: RolloutKey, now: Moment) {
 
   judged = @rollouts.get(key) else panic("a rollout is never removed")
   var rollout = copy judged
-  if not rollout.end_soak(@clock) { return }
-  @rollouts.put(key, rollout)
-  @record(key, :widened, judged, rollout.counts, now)
+  verdict = rollout.end_soak(@clock) else return
+  @save_judged(key, judged, rollout, verdict, now)
 }
 
 // ## Counting
@@ -673,13 +686,7 @@ fn State.move(edit self, key: InstallKey, to: Standing, now: Moment) {
   verdict = rollout.recount(install.standing, to, @clock)
   deadline: Int? = if to is :installing { @clock + rollout.policy.silence } else { none }
   @installs.put(key, Install { ..install, standing: to, deadline })
-  @rollouts.put(install.release, rollout)
-  match verdict {
-    some(:soaking) => @record(install.release, :soaking, judged, rollout.counts, now)
-    some(:widened) => @record(install.release, :widened, judged, rollout.counts, now)
-    some(:halted) => @record(install.release, :halted, judged, rollout.counts, now)
-    none => {}
-  }
+  @save_judged(install.release, judged, rollout, verdict, now)
 }
 
 fn State.rows_of(self, key: InstallKey) -> (Install, Rollout) {
