@@ -10,7 +10,7 @@ limits src/main.stet
   only src/console may use src/state.State.pause, src/state.State.resume, src/state.State.set_soak
   only src/fleet may use src/state.State.adopt
   only src/udp, src/console may use src/fleet.device_key
-  only src/main may use src/damage.Findings.implement
+  only src/main may use src/damage.Marks.implement
   only src/udp may use src/answers.answer
   only src/answers may use src/state.State.admit, src/state.State.permit, src/state.State.report
 

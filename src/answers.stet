@@ -3,9 +3,9 @@ import server/rules
 import server/saved_state
 import /share/names { Model, Serial, Version }
 import /share/wire { Refusal, Reply, Request }
-import ./damage { Damaged, Findings }
+import ./damage { Marks }
 import ./images
-import ./state { check_is_not_paused, database, InstallKey, State }
+import ./state { check_is_not_paused, database, InstallKey, RolloutKey, State }
 
 pub fn answer(request: Request, data: Path) -> Reply {
   // A failure never passes for a yes.
@@ -14,7 +14,7 @@ pub fn answer(request: Request, data: Path) -> Reply {
   // The harm: a device is sent an image that's known to be damaged.
   claim if result is :offer(version, _) {
     is_unmarked(request.model, version)
-      and after saved_state.Database.change returned _ { Findings.known called }
+      and after saved_state.Database.change returned _ { Marks.current called }
   }
 
   claim if result is :block(_) {
@@ -48,7 +48,7 @@ fn try_to_answer(request: Request, data: Path) -> Reply {
       :block(version, index) => result is :block(bytes)
         and any State.place_of(_, key) returned rollout {
           key == install_key(request, version)
-            and images.fetch_block(data, rollout.image, index) returned bytes
+            and images.read_block(data, rollout.image, index) returned some(bytes)
         }
       :install(version) =>
         result is :permitted and State.permit(_, install_key(request, version), _) returned _
@@ -61,6 +61,10 @@ fn try_to_answer(request: Request, data: Path) -> Reply {
   claim if succeeds and result is not :block(_) { saved_state.Database.change returned _ }
   claim saved_state.Database.change.calls.size <= 1
 
+  // A copy is marked exactly when a read finds it lost.
+  claim damage.mark_lost_copy called == (images.read_block returned none)
+  claim before damage.mark_lost_copy(_, image) { images.read_block(image: image) returned none }
+
   // The harm: a device is counted for something that it didn't say.
   claim before State.permit(_, key, _) {
     request.question is :install(version) and key == install_key(request, version)
@@ -71,10 +75,10 @@ fn try_to_answer(request: Request, data: Path) -> Reply {
   }
 
   Request { model, serial, question, .. } = request
-  damaged = Findings.known()
   match question {
     :check(running) => {
-      screen_check(database.state(), model, serial, running, damaged)
+      marked = Marks.current()
+      screen_check(database.state(), model, serial, running, marked)
       (version, image) = database.change(rules.no_caller(), (state, _) => {
         claim if succeeds {
           state.has_only_admitted(old state, (model, result.0, serial))
@@ -85,21 +89,27 @@ fn try_to_answer(request: Request, data: Path) -> Reply {
         }
 
         // A change that fails saves nothing, so a damaged release gives out no place.
-        claim if succeeds { not damaged.has((model, result.0)) }
+        claim if succeeds { not marked.has((model, result.0)) }
 
         offer = state.admit(model, serial, running)
-        if damaged.has((model, offer.0)) { fail Refusal.busy }
+        if marked.has((model, offer.0)) { fail Refusal.busy }
         offer
       })
 
       // Its copy may have been found lost while the change waited for the disk.
-      if Findings.known().has((model, version)) { fail Refusal.busy }
+      damage.check_is_unmarked((model, version))
       :offer(version, image)
     }
     :block(version, index) => {
       image = database.state().place_of((model, version, serial)).image
-      if damaged.has((model, version)) and images.has_block(image, index) { fail Refusal.busy }
-      :block(images.fetch_block(data, image, index))
+      if not images.has_block(image, index) { fail Refusal.no_such_block }
+      damage.check_is_unmarked((model, version))
+      bytes = images.read_block(data, image, index) else {
+        damage.mark_lost_copy(data, image)
+        fail Refusal.busy
+      }
+
+      :block(bytes)
     }
     :install(version) => {
       database.change(rules.no_caller(), (state, tx) => {
@@ -140,14 +150,20 @@ fn try_to_answer(request: Request, data: Path) -> Reply {
 
 // Most checks are refused, and those needn't wait in line for a change. A damaged release has no
 // place to give, so pausing it doesn't change its answer.
-fn screen_check(state: State, model: Model, serial: Serial, running: Version, damaged: Damaged) {
+fn screen_check(
+  state: State,
+  model: Model,
+  serial: Serial,
+  running: Version,
+  marked: Set<RolloutKey>,
+) {
   (version, rollout) = state.release_for(model, serial, running)
-  if damaged.has((model, version)) { fail Refusal.busy }
+  if marked.has((model, version)) { fail Refusal.busy }
   if not state.installs.has((model, version, serial)) { check_is_not_paused(rollout) }
 }
 
 spec fn is_unmarked(model: Model, version: Version) -> Bool {
-  last Findings.known() returned damaged and not damaged.has((model, version))
+  last Marks.current() returned marked and not marked.has((model, version))
 }
 
 spec fn install_key(request: Request, version: Version) -> InstallKey {

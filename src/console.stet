@@ -8,7 +8,7 @@ import server/listener
 import server/rules
 import server/saved_state
 import ./commands { Command }
-import ./damage { Findings }
+import ./damage { Marks }
 import ./fleet
 import ./images
 import ./listings
@@ -139,7 +139,7 @@ fn run(
         state.publish((model, version), image, given.policy, operator, tx.now)
       })
 
-      images.look_for_loss(data, image)
+      damage.look_for_loss(data, image)
       "OK"
     }
     :halt(model, version) => {
@@ -193,7 +193,7 @@ fn run(
     }
     :history(model, version) => listing(listings.history(database.state(), (model, version)))
     :key(model, serial) => "OK {codec.hex(fleet.device_key(fleet_key, model, serial))}"
-    :status(model) => listing(listings.status(database.state(), model, Findings.known()))
+    :status(model) => listing(listings.status(database.state(), model, Marks.current()))
   }
 }
 

@@ -1,16 +1,15 @@
 // What the console shows the operator.
 import /share/names { Model }
-import ./damage { Damaged }
 import ./policy { Count, Counts, Policy }
 import ./rejection { Rejection }
 import ./state { RolloutKey, State }
 
 // Returns a line for each release of a model, or of every model.
-pub fn status(state: State, only: Model?, damaged: Damaged) -> List<Text> {
+pub fn status(state: State, only: Model?, marked: Set<RolloutKey>) -> List<Text> {
   all = state.rollouts.all()
   rows = if only is some(model) { all.under(model) } else { all }
   rows.to_list().map((((model, version), rollout)) => {
-    is_marked = rollout.phase.is_live() and damaged.has((model, version))
+    is_marked = rollout.phase.is_live() and marked.has((model, version))
     "{model} {version} {rollout.phase.name} "
       + figures(rollout.policy, rollout.wave, rollout.places, rollout.counts)
       + (if rollout.soak_left(state.clock) is some(left) { " soak_left={left}s" } else { "" })

@@ -9,9 +9,8 @@ import server/config
 import server/listener
 import server/saved_state
 import ./console
-import ./damage { Findings, Marks }
+import ./damage { Marks, MarkSet }
 import ./fleet
-import ./images
 import ./state { database }
 import ./timekeeper
 import ./udp
@@ -42,10 +41,8 @@ fn main() {
   claim before listener.serve() { fleet.own_folder returned _ }
 
   // Devices are answered in the light of what the check of the images found.
-  claim before udp.serve() { Marks.new returned _ }
-  claim before Marks.new(known) {
-    any images.find_damaged(_, _) returned found { identical(found, known) }
-  }
+  claim before udp.serve() { damage.mark_unsound_copies returned _ }
+  claim MarkSet.new.calls.size <= 1
 
   system.private_file_modes()  // so that this machine's other users can't read what it saves
   options = cli.read<Options>("rollout")
@@ -55,7 +52,8 @@ fn main() {
   with saved_state.Store = database.open_in(data) {
     fleet.own_folder(fleet_key)
     _serving = serving.begin()
-    with Findings = Marks(images.find_damaged(data, database.state())) {
+    with Marks = MarkSet() {
+      damage.mark_unsound_copies(data)
       socket = net.listen_udp(options.listen.host, options.listen.port)
       has_listened = database.upkeep().run(
         () => listener.serve(
