@@ -2,10 +2,10 @@
 import server/rules
 import server/saved_state
 import /share/names { Model, Serial, Version }
-import /share/wire { Refusal, Reply, Request }
+import /share/wire { Outcome, Refusal, Reply, Request }
 import ./damage { Marks }
 import ./images
-import ./state { check_is_not_paused, database, InstallKey, RolloutKey, State }
+import ./state { database, InstallKey, State }
 
 pub fn answer(request: Request, data: Path) -> Reply {
   // A failure never passes for a yes.
@@ -61,10 +61,6 @@ fn try_to_answer(request: Request, data: Path) -> Reply {
   claim if succeeds and result is not :block(_) { saved_state.Database.change returned _ }
   claim saved_state.Database.change.calls.size <= 1
 
-  // A copy is marked exactly when a read finds it lost.
-  claim damage.mark_lost_copy called == (images.read_block returned none)
-  claim before damage.mark_lost_copy(_, image) { images.read_block(image: image) returned none }
-
   // The harm: a device is counted for something that it didn't say.
   claim before State.permit(_, key, _) {
     request.question is :install(version) and key == install_key(request, version)
@@ -76,90 +72,84 @@ fn try_to_answer(request: Request, data: Path) -> Reply {
 
   Request { model, serial, question, .. } = request
   match question {
-    :check(running) => {
-      marked = Marks.current()
-      screen_check(database.state(), model, serial, running, marked)
-      (version, image) = database.change(rules.no_caller(), (state, _) => {
-        claim if succeeds {
-          state.has_only_admitted(old state, (model, result.0, serial))
-        }
-
-        claim if succeeds {
-          state.differs_only_in_install(old state, (model, result.0, serial))
-        }
-
-        // A change that fails saves nothing, so a damaged release gives out no place.
-        claim if succeeds { not marked.has((model, result.0)) }
-
-        offer = state.admit(model, serial, running)
-        if marked.has((model, offer.0)) { fail Refusal.busy }
-        offer
-      })
-
-      // Its copy may have been found lost while the change waited for the disk.
-      damage.check_is_unmarked((model, version))
-      :offer(version, image)
-    }
-    :block(version, index) => {
-      image = database.state().place_of((model, version, serial)).image
-      if not images.has_block(image, index) { fail Refusal.no_such_block }
-      damage.check_is_unmarked((model, version))
-      bytes = images.read_block(data, image, index) else {
-        damage.mark_lost_copy(data, image)
-        fail Refusal.busy
-      }
-
-      :block(bytes)
-    }
-    :install(version) => {
-      database.change(rules.no_caller(), (state, tx) => {
-        // It's the state being saved that permits, and not a copy or an earlier one.
-        claim if succeeds {
-          (old state).may_install((model, version, serial))
-            and state.installs.row((model, version, serial))?.standing
-              is some(:installing | :silent)
-        }
-
-        claim state.differs_only_in_install(old state, (model, version, serial))
-
-        state.permit((model, version, serial), tx.now)
-      })
-
-      :permitted
-    }
-    :report(version, outcome) => {
-      database.change(rules.no_caller(), (state, tx) => {
-        claim if succeeds {
-          state.installs.row((model, version, serial))?.standing is some(standing)
-            and (standing is :failed or (standing is :succeeded and outcome is :succeeded))
-        }
-
-        claim state.differs_only_in_install(old state, (model, version, serial))
-
-        // A shortage of memory or disk mustn't put off a halt.
-        claim if succeeds { saved_state.Tx.allow_when_full called }
-
-        tx.allow_when_full()
-        state.report((model, version, serial), outcome, tx.now)
-      })
-
-      :recorded
-    }
+    :check(running) => answer_check(model, serial, running)
+    :block(version, index) => answer_block((model, version, serial), index, data)
+    :install(version) => answer_install((model, version, serial))
+    :report(version, outcome) => answer_report((model, version, serial), outcome)
   }
 }
 
-// Most checks are refused, and those needn't wait in line for a change. A damaged release has no
-// place to give, so pausing it doesn't change its answer.
-fn screen_check(
-  state: State,
-  model: Model,
-  serial: Serial,
-  running: Version,
-  marked: Set<RolloutKey>,
-) {
-  (version, rollout) = state.release_for(model, serial, running)
-  if marked.has((model, version)) { fail Refusal.busy }
-  if not state.installs.has((model, version, serial)) { check_is_not_paused(rollout) }
+fn answer_check(model: Model, serial: Serial, running: Version) -> Reply {
+  marked = Marks.current()
+
+  // Most checks are refused, and those needn't wait in line. The change asks the same rule again.
+  _ = database.state().release_for(model, serial, running, marked)
+  (version, image) = database.change(rules.no_caller(), (state, _) => {
+    claim if succeeds {
+      state.has_only_admitted(old state, (model, result.0, serial))
+    }
+
+    claim if succeeds {
+      state.differs_only_in_install(old state, (model, result.0, serial))
+    }
+
+    // A change that fails saves nothing, so a damaged release gives out no place.
+    claim if succeeds { not marked.has((model, result.0)) }
+
+    state.admit(model, serial, running, marked)
+  })
+
+  // Its copy may have been found lost while the change waited for the disk.
+  damage.check_is_unmarked((model, version))
+  :offer(version, image)
+}
+
+fn answer_block(key: InstallKey, index: u32, data: Path) -> Reply {
+  // A copy is marked exactly when a read finds it lost.
+  claim damage.mark_lost_copy called == (images.read_block returned none)
+  claim before damage.mark_lost_copy(_, image) { images.read_block(image: image) returned none }
+
+  image = database.state().place_of(key).image
+  if not images.has_block(image, index) { fail Refusal.no_such_block }
+  damage.check_is_unmarked((key.0, key.1))
+  if images.read_block(data, image, index) is some(bytes) { return :block(bytes) }
+  damage.mark_lost_copy(data, image)
+  fail Refusal.busy
+}
+
+fn answer_install(key: InstallKey) -> Reply {
+  database.change(rules.no_caller(), (state, tx) => {
+    // It's the state being saved that permits, and not a copy or an earlier one.
+    claim if succeeds {
+      (old state).may_install(key)
+        and state.installs.row(key)?.standing is some(:installing | :silent)
+    }
+
+    claim state.differs_only_in_install(old state, key)
+
+    state.permit(key, tx.now)
+  })
+
+  :permitted
+}
+
+fn answer_report(key: InstallKey, outcome: Outcome) -> Reply {
+  database.change(rules.no_caller(), (state, tx) => {
+    claim if succeeds {
+      state.installs.row(key)?.standing is some(standing)
+        and (standing is :failed or (standing is :succeeded and outcome is :succeeded))
+    }
+
+    claim state.differs_only_in_install(old state, key)
+
+    // A shortage of memory or disk mustn't put off a halt.
+    claim if succeeds { saved_state.Tx.allow_when_full called }
+
+    tx.allow_when_full()
+    state.report(key, outcome, tx.now)
+  })
+
+  :recorded
 }
 
 spec fn is_unmarked(model: Model, version: Version) -> Bool {

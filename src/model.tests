@@ -170,7 +170,13 @@ fn World.call(edit self, model: Model, serial: Serial) {
   match step {
     0 => {
       running = if is_stray { u16(Sim.below(9)) } else { 0 }
-      answer = "offer {@state.admit(model, serial, version(running)).0.major}" catch e { e.name }
+      answer = {
+        (offered, _) = @state.admit(model, serial, version(running), marked: Set())
+        "offer {offered.major}"
+      } catch e {
+        e.name
+      }
+
       expect answer == release.check(serial, running, @time)
     }
     1 => {

@@ -13,7 +13,7 @@ fn under_way() -> State {
   var state = State {}
   state.publish(release, image, two_places, "ann", now)
   for serial in ["a", "b"] {
-    _ = state.admit("lamp", Serial(serial), Version { ..version, major: 1 })
+    _ = state.admit("lamp", Serial(serial), Version { ..version, major: 1 }, marked: Set())
   }
 
   state.permit(key("b"), now)
@@ -175,7 +175,7 @@ test "a report that comes just before the timekeeper acts isn't undone" {
 fn soaking(clock: Int = 0) -> State {
   var state = State { clock }
   state.publish(release, image, Policy { first: 1, soak: 5 }, "ann", now)
-  _ = state.admit("lamp", "a", Version { ..version, major: 1 })
+  _ = state.admit("lamp", "a", Version { ..version, major: 1 }, marked: Set())
   state.permit(key("a"), now)
   state.report(key("a"), :succeeded, now)
   state
@@ -213,7 +213,7 @@ test "a failure that comes just before the timekeeper ends a soak keeps the wave
 test "a paused release can't give a place or a first permission" {
   var before = State {}
   before.publish(release, image, two_places, "ann", now)
-  _ = before.admit("lamp", "a", Version { ..version, major: 1 })
+  _ = before.admit("lamp", "a", Version { ..version, major: 1 }, marked: Set())
   before.pause(release, "ann", now)
 
   var permitted = copy before, admitted = copy before

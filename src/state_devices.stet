@@ -10,25 +10,35 @@ fn check_is_live(rollout: Rollout) fails Refusal {
 }
 
 // To a device that needs a place or its first permission, a pause looks like a full wave.
-pub fn check_is_not_paused(rollout: Rollout) fails Refusal {
+fn check_is_not_paused(rollout: Rollout) fails Refusal {
   if rollout.phase is :paused { fail :wave_full }
 }
 
 pub fn State.standing_of(self, key: InstallKey) -> Standing? { @installs.get(key)?.standing }
 
-// Returns the release that has a place for a device, whether or not the device has taken it yet.
-pub fn State.release_for(self, model: Model, serial: Serial, running: Version) -> (Version, Rollout)
-    fails Refusal {
+// The rule for a check. Returns the release that has a place for a device, whether or not the
+// device has taken it yet. `marked` has the releases whose image is known to be damaged.
+pub fn State.release_for(
+  self,
+  model: Model,
+  serial: Serial,
+  running: Version,
+  marked: Set<RolloutKey>,
+) -> (Version, Rollout) fails Refusal {
   version = @newest(model) else fail :nothing_newer
   if version <= running { fail :nothing_newer }
   rollout = @rollouts.get((model, version)) else panic("it's the model's newest release")
   check_is_live(rollout)
-  match @standing_of((model, version, serial)) {
+  standing = @standing_of((model, version, serial))
+  match standing {
     none => if not rollout.has_room() { fail :wave_full }
     some(:downloading | :installing | :silent) => {}
     some(:succeeded | :failed) => fail :reported
   }
 
+  // A damaged release has no place to give, so pausing it doesn't change its answer.
+  if marked.has((model, version)) { fail :busy }
+  if standing is none { check_is_not_paused(rollout) }
   (version, rollout)
 }
 
@@ -50,10 +60,17 @@ pub spec fn State.has_only_admitted(self, was: State, key: InstallKey) -> Bool {
 }
 
 // Gives a device a place in its model's open wave, unless it has one, and returns what to download.
-pub fn State.admit(edit self, model: Model, serial: Serial, running: Version) -> (Version, Image) {
+pub fn State.admit(
+  edit self,
+  model: Model,
+  serial: Serial,
+  running: Version,
+  marked: Set<RolloutKey>,
+) -> (Version, Image) {
   claim succeeds
     == ((old self).newest(model) is some(version)
       and version > running
+      and not marked.has((model, version))
       and (old self).has_place_for((model, version, serial)))
 
   // No device is offered a downgrade.
@@ -73,9 +90,8 @@ pub fn State.admit(edit self, model: Model, serial: Serial, running: Version) ->
 
   claim if succeeds { @has_only_admitted(old self, (model, result.0, serial)) }
 
-  (version, offered) = @release_for(model, serial, running)
+  (version, offered) = @release_for(model, serial, running, marked)
   if not @installs.has((model, version, serial)) {
-    check_is_not_paused(offered)
     var rollout = copy offered
     rollout.admit()
     @rollouts.put((model, version), rollout)
