@@ -4,16 +4,17 @@ import time
 import /share/names { Digest, Model, Serial, to_32_bytes, Version }
 import ./policy { FirstWave, Growth, Policy, Soak, Tolerance, Window }
 import ./rejection { Rejection }
+import ./state { RolloutKey }
 
 pub type Command =
-  | publish(model: Model, version: Version, file: Text, options: Options)
-  | halt(model: Model, version: Version)
-  | pause(model: Model, version: Version)
-  | resume(model: Model, version: Version)
-  | soak(model: Model, version: Version, length: Soak)
-  | history(model: Model, version: Version)
+  | publish(release: RolloutKey, file: Text, options: Options)
+  | steer(release: RolloutKey, order: Order)
+  | history(release: RolloutKey)
   | key(model: Model, serial: Serial)
   | status(model: Model?)
+
+// What an operator can do to a model's newest release.
+pub type Order = halt | pause | resume | soak(length: Soak)
 
 // A later option replaces an earlier one, except that the image has to match every digest.
 pub data Options { policy: Policy = Policy {}, digests: List<Digest> = [] }
@@ -23,13 +24,13 @@ pub fn parse(line: [u8]) -> Command {
   words = text.words().list()
   match words[..] {
     ["PUBLISH", model, version, file, ..] =>
-      :publish(parse_model(model), parse_version(version), file, parse_options(words[4..]))
-    ["HALT", model, version] => :halt(parse_model(model), parse_version(version))
-    ["PAUSE", model, version] => :pause(parse_model(model), parse_version(version))
-    ["RESUME", model, version] => :resume(parse_model(model), parse_version(version))
+      :publish(parse_release(model, version), file, parse_options(words[4..]))
+    ["HALT", model, version] => :steer(parse_release(model, version), :halt)
+    ["PAUSE", model, version] => :steer(parse_release(model, version), :pause)
+    ["RESUME", model, version] => :steer(parse_release(model, version), :resume)
     ["SOAK", model, version, length] =>
-      :soak(parse_model(model), parse_version(version), parse_soak(length) else fail Rejection.soak)
-    ["HISTORY", model, version] => :history(parse_model(model), parse_version(version))
+      :steer(parse_release(model, version), :soak(parse_soak(length) else fail Rejection.soak))
+    ["HISTORY", model, version] => :history(parse_release(model, version))
     ["KEY", model, serial] => :key(parse_model(model), parse_serial(serial))
     ["STATUS"] => :status(none)
     ["STATUS", model] => :status(parse_model(model))
@@ -43,7 +44,9 @@ fn parse_model(word: Str) -> Model { Model.of(word) else fail Rejection.name }
 
 fn parse_serial(word: Str) -> Serial { Serial.of(word) else fail Rejection.name }
 
-fn parse_version(word: Str) -> Version { Version.read(word) else fail Rejection.version }
+fn parse_release(model: Str, version: Str) -> RolloutKey {
+  (parse_model(model), Version.read(version) else fail Rejection.version)
+}
 
 fn parse_options(words: [Str]) -> Options {
   var options = Options {}
@@ -86,7 +89,7 @@ expect parse("PUBLISH lamp 1.0.0") fails :arguments
 expect parse("PUBLISH lämp 1.0.0 a.bin") fails :name
 expect parse("PUBLISH lamp 1.0 a.bin") fails :version
 
-expect parse("PUBLISH lamp 1.0.0 a.bin tolerance=0 first=3") is :publish(_, _, _, options)
+expect parse("PUBLISH lamp 1.0.0 a.bin tolerance=0 first=3") is :publish(_, _, options)
   and options.policy == Policy { first: 3, growth: 5, tolerance: 0 }
 
 test "an option that's unknown or out of range is rejected" {
@@ -97,7 +100,7 @@ test "an option that's unknown or out of range is rejected" {
 test "a soak is whole seconds, from none to a year" {
   for (text, soak) in [("0", 0), ("0s", 0), ("1h30m", 5_400), ("1y", 31_536_000)] {
     expect parse_options(["soak={text}"]).policy.soak == soak
-    expect parse("SOAK lamp 1.0.0 {text}") is :soak(_, _, length) and length == soak
+    expect parse("SOAK lamp 1.0.0 {text}") is :steer(_, :soak(length)) and length == soak
   }
 
   expect parse(

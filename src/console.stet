@@ -7,13 +7,13 @@ import server/config
 import server/listener
 import server/rules
 import server/saved_state
-import ./commands { Command }
+import ./commands { Command, Options, Order }
 import ./damage { Marks }
 import ./fleet
 import ./images
 import ./listings
 import ./rejection { Rejection }
-import ./state { database, State }
+import ./state { database, RolloutKey, State }
 
 const max_line_size = 4_096
 
@@ -86,41 +86,25 @@ fn run(
   data: Path,
 ) -> Text {
   // A change is only confirmed once it's saved, for the release that was named.
-  claim if succeeds and command is :publish(model, version, _, given) {
+  claim if succeeds and command is :publish(release, _, given) {
     any images.keep returned image {
-      State.publish(_, (model, version), image, given.policy, operator, _) returned _
+      State.publish(_, release, image, given.policy, operator, _) returned _
     } and saved_state.Database.change returned _
   }
 
-  claim if succeeds and command is :halt(model, version) {
-    State.halt(_, (model, version), operator, _) returned _
-      and saved_state.Database.change returned _
-  }
-
-  claim if succeeds and command is :pause(model, version) {
-    State.pause(_, (model, version), operator, _) returned _
-      and saved_state.Database.change returned _
-  }
-
-  claim if succeeds and command is :resume(model, version) {
-    State.resume(_, (model, version), operator, _) returned _
-      and saved_state.Database.change returned _
-  }
-
-  claim if succeeds and command is :soak(model, version, length) {
-    State.set_soak(_, (model, version), length, operator, _) returned _
-      and saved_state.Database.change returned _
+  claim if succeeds and command is :steer(release, order) {
+    was_carried_out(release, order, operator) and saved_state.Database.change returned _
   }
 
   claim saved_state.Database.change.calls.size <= 1
 
   // The harm: a release has other bytes than the operator meant, even if PUBLISH then fails.
   claim before State.publish(_, _, image, _, _, _) {
-    command is :publish(_, _, _, given) and every digest in given.digests { digest == image.digest }
+    command is :publish(_, _, given) and every digest in given.digests { digest == image.digest }
   }
 
   claim before images.keep(_, _, digests) {
-    command is :publish(_, _, _, given) and digests == given.digests
+    command is :publish(_, _, given) and digests == given.digests
   }
 
   // No other command's reply, or refusal, can depend on a key.
@@ -128,72 +112,74 @@ fn run(
   claim never uses keys except [fleet.device_key]
 
   match command {
-    :publish(model, version, file, given) => {
-      // The change checks this again. Asking now saves copying an image that would be rejected.
-      database.state().check_is_newer(model, version)
-      image = images.keep(data, images.read_new(image_folder, file), given.digests)
-      database.change(rules.no_caller(), (state, tx) => {
-        claim if succeeds { state.rollouts.row((model, version))?.image == some(image) }
-        claim state.differs_only_in_model(old state, model) and state.has_same_installs(old state)
-
-        state.publish((model, version), image, given.policy, operator, tx.now)
-      })
-
-      damage.look_for_loss(data, image)
+    :publish(release, file, given) => {
+      publish(release, file, given, operator, image_folder, data)
       "OK"
     }
-    :halt(model, version) => {
-      database.change(rules.no_caller(), (state, tx) => {
-        claim if succeeds { state.rollouts.row((model, version))?.phase == some(:halted) }
-        claim if succeeds { state.is_halted(model) }
-        claim state.differs_only_in_model(old state, model) and state.has_same_installs(old state)
-        claim if succeeds { saved_state.Tx.allow_when_full called }
-
-        tx.allow_when_full()
-        state.halt((model, version), operator, tx.now)
-      })
-
+    :steer(release, order) => {
+      steer(release, order, operator)
       "OK"
     }
-    :pause(model, version) => {
-      database.change(rules.no_caller(), (state, tx) => {
-        claim if succeeds { state.rollouts.row((model, version))?.phase == some(:paused) }
-        claim state.differs_only_in_model(old state, model) and state.has_same_installs(old state)
-        claim if succeeds { saved_state.Tx.allow_when_full called }
-
-        tx.allow_when_full()
-        state.pause((model, version), operator, tx.now)
-      })
-
-      "OK"
-    }
-    :resume(model, version) => {
-      database.change(rules.no_caller(), (state, tx) => {
-        claim if succeeds { state.rollouts.row((model, version))?.phase == some(:open) }
-        claim state.differs_only_in_model(old state, model) and state.has_same_installs(old state)
-        claim if succeeds { saved_state.Tx.allow_when_full called }
-
-        tx.allow_when_full()  // Abandoned downloads hold their memory until this.
-        state.resume((model, version), operator, tx.now)
-      })
-
-      "OK"
-    }
-    :soak(model, version, length) => {
-      database.change(rules.no_caller(), (state, tx) => {
-        claim if succeeds { state.has_only_set_soak(old state, (model, version), length) }
-        claim state.differs_only_in_model(old state, model) and state.has_same_installs(old state)
-        claim if succeeds { saved_state.Tx.allow_when_full called }
-
-        tx.allow_when_full()  // Soaks go on ending then, so one may need to be made longer.
-        state.set_soak((model, version), length, operator, tx.now)
-      })
-
-      "OK"
-    }
-    :history(model, version) => listing(listings.history(database.state(), (model, version)))
+    :history(release) => listing(listings.history(database.state(), release))
     :key(model, serial) => "OK {codec.hex(fleet.device_key(fleet_key, model, serial))}"
     :status(model) => listing(listings.status(database.state(), model, Marks.current()))
+  }
+}
+
+fn publish(
+  release: RolloutKey,
+  file: Str,
+  given: Options,
+  operator: Str,
+  image_folder: Path,
+  data: Path,
+) {
+  // The change checks this again. Asking now saves copying an image that would be rejected.
+  database.state().check_is_newer(release.0, release.1)
+  image = images.keep(data, images.read_new(image_folder, file), given.digests)
+  database.change(rules.no_caller(), (state, tx) => {
+    claim if succeeds { state.rollouts.row(release)?.image == some(image) }
+    claim state.differs_only_in_model(old state, release.0) and state.has_same_installs(old state)
+
+    state.publish(release, image, given.policy, operator, tx.now)
+  })
+
+  damage.look_for_loss(data, image)
+}
+
+fn steer(release: RolloutKey, order: Order, operator: Str) {
+  database.change(rules.no_caller(), (state, tx) => {
+    claim if succeeds {
+      phase = state.rollouts.row(release)?.phase
+      match order {
+        :halt => phase == some(:halted) and state.is_halted(release.0)
+        :pause => phase == some(:paused)
+        :resume => phase == some(:open)
+        :soak(length) => state.has_only_set_soak(old state, release, length)
+      }
+    }
+
+    claim state.differs_only_in_model(old state, release.0) and state.has_same_installs(old state)
+    claim if succeeds { saved_state.Tx.allow_when_full called }
+
+    // A shortage of memory mustn't put off a halt or a pause. Abandoned downloads hold theirs until
+    // RESUME, and soaks go on ending, so one may need to be made longer.
+    tx.allow_when_full()
+    match order {
+      :halt => state.halt(release, operator, tx.now)
+      :pause => state.pause(release, operator, tx.now)
+      :resume => state.resume(release, operator, tx.now)
+      :soak(length) => state.set_soak(release, length, operator, tx.now)
+    }
+  })
+}
+
+spec fn was_carried_out(release: RolloutKey, order: Order, operator: Str) -> Bool {
+  match order {
+    :halt => State.halt(_, release, operator, _) returned _
+    :pause => State.pause(_, release, operator, _) returned _
+    :resume => State.resume(_, release, operator, _) returned _
+    :soak(length) => State.set_soak(_, release, length, operator, _) returned _
   }
 }
 
