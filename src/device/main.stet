@@ -8,6 +8,8 @@ import /share/names { Image, Model, Serial, to_32_bytes, Version }
 import /share/wire { block_size, DeviceKey, Outcome, Refusal, Reply }
 import ./downloads
 import ./link { Link, Unreachable }
+import ./problem { Problem }
+import ./whole
 
 // Fetches a firmware update, or reports on one. The device's key is in DEVICE_KEY.
 data Options { server: settings.Peer, model: Model, serial: Serial, action: Action }
@@ -17,12 +19,6 @@ Options is cli.Cli { action as "COMMAND" }
 type Action =
   | update(running: Version, folder: cli.File)  // fetch a newer image, and get permission for it
   | report(version: Version, outcome: Outcome)  // say whether it succeeded or failed
-
-table Problem | message: Literal {
-  bad_image   | "the download doesn't match its digest, so it will start again next time"
-  bad_reply   | "the server's reply doesn't fit the question"
-  in_use      | "another update is using that folder"
-}
 
 // The exit code is 0 if it's done, 1 for a failure, 2 for a bad setting, and 3 if the server said
 // no.
@@ -82,8 +78,7 @@ fn update(edit link: Link, running: Version, folder: Path) -> Version {
   claim before Link.ask(_, asked) {
     if asked is :install(version) {
       any Link.ask(_, _) returned :offer(offered, image) {
-        offered == version
-          and last has_digest(downloads.path(folder, downloads.whole), image) returned true
+        offered == version and last has_digest(whole.path(folder), image) returned true
       }
     }
   }
@@ -91,9 +86,7 @@ fn update(edit link: Link, running: Version, folder: Path) -> Version {
   // A copy that's sound is left alone until it's handed over, and a kept one is always tried first.
   claim after has_digest returned true { download never called and io.copy_file never called }
   claim before downloads.remove(_, name) { name != downloads.whole or not has_digest returned true }
-  claim before download() {
-    is_sound(downloads.path(folder, downloads.whole)) returned false
-  }
+  claim before download() { whole.is_kept(folder) returned false }
 
   claim never uses files except [
     files.read,
@@ -113,36 +106,12 @@ fn update(edit link: Link, running: Version, folder: Path) -> Version {
   // A second run would replace the image that this one has checked.
   _lock = io.lock("{folder}/", 0s) catch io.Error { reason: :busy, .. } { fail Problem.in_use }
 
-  // An update that was refused permission leaves its copy, since writing it again wears out flash.
-  whole = downloads.path(folder, downloads.whole)
-  if not is_sound(whole, image) {
-    name = downloads.partial(image)
-    downloads.remove_all_but(folder, name)
-    partial = downloads.path(folder, name)
-    download(edit link, version, image, partial)
+  whole.prepare(folder, image, partial => download(edit link, version, image, partial))
 
-    // If a sync failed in an earlier run, the download can read back right and yet not be on the
-    // disk. So it's a new copy that is synced, checked and handed over.
-    io.copy_file(partial, whole)
-    if not has_digest(whole, image) {
-      downloads.remove(folder, name)
-      fail Problem.bad_image
-    }
-  }
-
-  downloads.remove_all_but(folder, downloads.whole)
   permission = link.ask(:install(version))
   if permission is not :permitted { fail_with(permission) }
-  io.rename(whole, image_path(folder, version))
+  io.rename(whole.path(folder), image_path(folder, version))
   version
-}
-
-// A copy that's missing or can't be read is made again, unless the trouble may pass.
-fn is_sound(path: Path, image: Image) -> Bool {
-  has_digest(path, image) catch io.Error(e) {
-    if e.reason.is_transient() { fail e }
-    false
-  }
 }
 
 fn image_path(folder: Path, version: Version) -> Path { "{folder}/{version.text()}.bin" }
