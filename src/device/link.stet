@@ -4,12 +4,7 @@ import settings
 import tasks
 import /share/names { Model, Serial }
 import /share/wire { DeviceKey, Question, Reply, Request }
-
-// How long a question's tries may wait in all.
-const patience = 1m
-
-// The later waits are longer, for a link that isn't known to be slow or a server that's overloaded.
-const usual_waits: [Duration] = [500ms, 500ms, 1s, 1s, 1s, 2s, 2s, 4s, 8s, 8s, 16s, 16s]
+import ./tries { Tries }
 
 pub data Unreachable {}
 
@@ -27,33 +22,35 @@ pub fn Link.new(server: settings.Peer, model: Model, serial: Serial, key: Device
   Link { socket, model, serial, key }
 }
 
+// Asks again after a loss, a `retry` or `busy`, until the tries run out.
 pub fn Link.ask(edit self, question: Question) -> Reply {
   claim if succeeds { last Link.ask_once(_, question, _) returned some(result) }
 
-  var time_left = patience
-  for usual in usual_waits {
-    if time_left == 0s { break }
-
-    // A reply only counts during its own try, so a wait that's under the round trip is wasted.
-    wait = min(max(usual, @round_trip + @round_trip / 4), time_left)
-    time_left -= wait
-    asked_at = Clock.monotonic()
-    heard = @ask_once(question, wait)
-
-    // Only these never wait for the server to save. Time beyond the wait was this device's own.
-    if heard is some(:retry(_) | :block(_)) {
-      @round_trip = min(Clock.monotonic() - asked_at, wait)
-    }
-
-    match heard {
+  var schedule = Tries()
+  while schedule.next(@round_trip) is some(this_try) {
+    match @ask_and_measure(question, this_try.wait) {
       none => {}
       some(:retry(pass)) => @pass = pass
-      some(:refused(:busy)) => _ = tasks.sleep(usual)
+      some(:refused(:busy)) => _ = tasks.sleep(this_try.rest_if_busy)
       some(reply) => return reply
     }
   }
 
   fail Unreachable {}
+}
+
+fn Link.ask_and_measure(edit self, question: Question, wait: Duration) -> Reply? {
+  asked_at = Clock.monotonic()
+  heard = @ask_once(question, wait)
+
+  // The server sends a retry or a block straight away. Any other reply may have waited for it to
+  // save a change, which would make the link seem slower than it is.
+  if heard is some(:retry(_) | :block(_)) {
+    // If more time has passed than the wait allowed, it's this device that was held up.
+    @round_trip = min(Clock.monotonic() - asked_at, wait)
+  }
+
+  heard
 }
 
 // Each try has a new nonce, so a permission that was held up on the way is never accepted later.
