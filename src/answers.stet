@@ -5,7 +5,7 @@ import /share/names { Model, Serial, Version }
 import /share/wire { Outcome, Refusal, Reply, Request }
 import ./damage { Marks }
 import ./images
-import ./state { database, InstallKey, State }
+import ./state { database, InstallKey, RolloutKey, State }
 
 pub fn answer(request: Request, data: Path) -> Reply {
   // A failure never passes for a yes.
@@ -80,6 +80,13 @@ fn try_to_answer(request: Request, data: Path) -> Reply {
 }
 
 fn answer_check(model: Model, serial: Serial, running: Version) -> Reply {
+  // The rule is given the real marks.
+  claim before State.admit(_, _, _, _, given) {
+    any Marks.current() returned marks {
+      every release: RolloutKey { given.has(release) == marks.has(release) }
+    }
+  }
+
   marked = Marks.current()
 
   // Most checks are refused, and those needn't wait in line. The change asks the same rule again.

@@ -40,7 +40,7 @@ fn main() {
   claim before net.listen_udp(_, _) { fleet.own_folder returned _ }
   claim before listener.serve() { fleet.own_folder returned _ }
 
-  // Devices are answered in the light of what the check of the images found.
+  // Devices are answered in the light of what the check of the images found, and no mark is lost.
   claim before udp.serve() { damage.mark_unsound_copies returned _ }
   claim MarkSet.new.calls.size <= 1
 
